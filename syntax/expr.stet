@@ -1,0 +1,72 @@
+// The expression tree, and its fully parenthesized echo.
+
+pub table Operator | symbol: Str {
+  add              | "+"
+  subtract         | "-"
+  multiply         | "*"
+  divide           | "/"
+  power            | "^"
+}
+
+// A number keeps its decimal digits, such as "0.10", so that nothing is rounded. It has no sign.
+pub type Expr =
+  | number(Text)
+  | variable(Text)
+  | constant(Text)
+  | negate(Expr)
+  | absolute(Expr)
+  | binary(Operator, Expr, Expr)
+  | call(Text, List<Expr>)
+
+// Writes every operator out, with parentheses around each operation, so that there's nothing left
+// for a convention to settle.
+pub fn Expr.echo(self) -> Text {
+  var out = ""
+  @write(edit out)
+  out
+}
+
+fn Expr.write(self, edit out: Text) {
+  if self is :negate(_) | :binary(_, _, _) {
+    @write_enclosed(edit out)
+  } else {
+    @write_bare(edit out)
+  }
+}
+
+fn Expr.write_enclosed(self, edit out: Text) {
+  out.add("(")
+  @write_bare(edit out)
+  out.add(")")
+}
+
+fn Expr.write_bare(self, edit out: Text) {
+  match self {
+    :number(text) | :variable(text) | :constant(text) => out.add(text)
+    :negate(operand) => {
+      out.add("-")
+      operand.write(edit out)
+    }
+    :absolute(operand) => {
+      out.add("|")
+      operand.write(edit out)
+      out.add("|")
+    }
+    :binary(operator, left, right) => {
+      // Some readers take sin(x) ^ 2 for the sine of a square.
+      is_raised_call = operator == :power and left is :call(_, _)
+      if is_raised_call { left.write_enclosed(edit out) } else { left.write(edit out) }
+      out.add(" {operator.symbol} ")
+      right.write(edit out)
+    }
+    :call(name, arguments) => {
+      out.add("{name}(")
+      for index, argument in arguments {
+        if index > 0 { out.add(", ") }
+        argument.write_bare(edit out)
+      }
+
+      out.add(")")
+    }
+  }
+}
