@@ -1,0 +1,74 @@
+// The variables, constants and functions that a caller declares.
+
+import unicode
+
+pub type ArgumentCount = Int where it >= 1
+pub type Arity = exactly(ArgumentCount) | at_least(ArgumentCount)
+
+pub fn Arity.allows(self, count: Int) -> Bool {
+  match self {
+    :exactly(wanted) => count == wanted
+    :at_least(fewest) => count >= fewest
+  }
+}
+
+pub data Function { name: Text, arity: Arity }
+
+pub fn Function.new(name: Str, arity: Arity = :exactly(1)) -> Function { Function { name, arity } }
+
+internal type Meaning = variable | constant | function(Function)
+
+pub type NameError = unwritable(Text) | declared_twice(Text)
+
+pub NameError is Shown {
+  fn text(self) -> Text {
+    match self {
+      :unwritable(name) => "\"{name}\" can't be typed as a name"
+      :declared_twice(name) => "\"{name}\" is declared twice"
+    }
+  }
+}
+
+pub type Names { meanings: Map<Text, Meaning>, longest_size: Size }
+
+pub fn Names.new(variables: [Str] = [], constants: [Str] = [], functions: [Function] = []) -> Names
+    fails NameError {
+  var names = Names { meanings: Map(), longest_size: 0 }
+  for name in variables { names.declare(name, :variable) }
+  for name in constants { names.declare(name, :constant) }
+  for function in functions { names.declare(function.name, :function(function)) }
+  names
+}
+
+fn Names.declare(edit self, name: Str, take meaning: Meaning) {
+  if not is_writable(name) { fail NameError.unwritable(name) }
+  if @meanings.has(name) { fail NameError.declared_twice(name) }
+
+  @meanings[name] = meaning
+  @longest_size = max(@longest_size, name.size)
+}
+
+internal fn Names.meaning(self, name: Str) -> read Meaning? { @meanings.get(name) }
+
+// The size of each declared name that the text starts with.
+internal fn Names.prefix_sizes(self, text: Str) -> List<Int> {
+  var sizes = List<Int>()
+  for size in 1..=min(@longest_size, text.size) {
+    if text.slice(0, size) is some(prefix) and @meanings.has(prefix) { sizes.push(size) }
+  }
+
+  sizes
+}
+
+fn is_writable(name: Str) -> Bool {
+  chars = name.char_list()
+  chars.first() is some(first) and starts_name(first) and chars.all(continues_name)
+}
+
+internal fn starts_name(c: Char) -> Bool { unicode.is_letter(c) or c is '√' | '∛' | '∞' | '°' }
+
+internal fn continues_name(c: Char) -> Bool {
+  starts_name(c)
+    or c is '0'..='9' | '₀'..='₉' | '_' | '\'' | '′'
+    or unicode.category(c) == :nonspacing_mark
+}

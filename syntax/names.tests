@@ -1,0 +1,19 @@
+test "a name may have digits, subscripts, primes and letters of any script" {
+  name = each("x", "x1", "v_max", "x₀", "f'", "θ", "x\u{304}", "∞")
+  expect Names([name]).meaning(name) is some(:variable)
+}
+
+test "a name that would read as something else is refused" {
+  name = each("", "2x", "a b", "a-b", "x.y", "|", "x²", "_x")
+  expect Names([name]) fails :unwritable(_)
+}
+
+test "a name has one meaning" {
+  expect Names(["e"], ["e"]) fails :declared_twice("e")
+  expect Names(["f"], functions: [Function("f")]) fails :declared_twice("f")
+}
+
+test "names can come from a list that's made at run time" {
+  typed: List<Text> = "s si sinh é".words().map(word => "{word}")
+  expect Names(typed).prefix_sizes("sinhé") == [1, 2, 4]
+}
