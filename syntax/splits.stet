@@ -1,0 +1,132 @@
+// Cuts a word into pieces, given where each piece may lie. `ends[start]` lists the end of every
+// piece that may begin at `start`, so the word's size is `ends.size`. A split is the list of its
+// cuts, from 0 to that size.
+
+// Takes the longest piece that leaves a rest that can be split too, and so on from left to right.
+pub fn longest_first(ends: [List<Int>]) -> List<Int>? {
+  require points_forward(ends)
+
+  claim (result is not none) == can_split(ends, 0)
+  claim if result is some(cuts) { is_split(ends, cuts) and keeps_pieces_whole(ends, cuts) }
+
+  best = best_ends(ends)
+  var cuts: List<Int> = [0], at = 0
+  while at < ends.size {
+    invariant 0 <= at <= ends.size and cuts.first() == 0 and cuts.last() == at
+    invariant at == 0 or (can_split(ends, 0) and can_split(ends, at))
+    invariant every i in 1..cuts.size { is_best_piece(ends, cuts[i - 1], cuts[i]) }
+    invariant every i in 0..cuts.size {
+      every j in i + 1..cuts.size { cuts[i] < cuts[j] }
+    }
+
+    at = try best[at]
+    cuts.push(at)
+  }
+
+  cuts
+}
+
+// For each position, finds the end of the longest piece that leaves a rest that can be split.
+fn best_ends(ends: [List<Int>]) -> List<Int?> {
+  proved require points_forward(ends)
+
+  claim result.size == ends.size
+  claim every at in 0..ends.size { is_best_end(ends, at, result[at]) }
+
+  var best = List<Int?>.filled(ends.size, none)
+  for start in reverse 0..ends.size {
+    invariant best.size == ends.size
+    invariant every at in start..ends.size { is_best_end(ends, at, best[at]) }
+
+    usable = ends[start].filter(end => end == ends.size or best[end] is not none)
+    prove every end in ends[start] { usable.has(end) == can_split(ends, end) }
+    best[start] = usable.max()
+  }
+
+  best
+}
+
+// Does the same from right to left.
+pub fn longest_last(ends: [List<Int>]) -> List<Int>? {
+  require points_forward(ends)
+
+  claim if result is some(cuts) { is_split(ends, cuts) and keeps_pieces_whole(ends, cuts) }
+
+  mirrored_cuts = try longest_first(mirrored(ends))
+  last = mirrored_cuts.size - 1
+  List.filled_by(last + 1, index => ends.size - mirrored_cuts[last - index])
+}
+
+fn mirrored(ends: [List<Int>]) -> List<List<Int>> {
+  proved require points_forward(ends)
+
+  claim result.size == ends.size
+  claim every from: Int, to: Int {
+    is_piece(result, from, to) == is_piece(ends, ends.size - to, ends.size - from)
+  }
+
+  size = ends.size
+  var mirror = List.filled(size, List<Int>())
+  for start, choices in ends {
+    invariant mirror.size == size
+    invariant every from: Int, to: Int {
+      is_piece(mirror, from, to) == (size - to < start and is_piece(ends, size - to, size - from))
+    }
+
+    spec before = mirror
+    for index, end in choices {
+      invariant mirror.size == size
+      invariant every from: Int, to: Int {
+        is_piece(mirror, from, to)
+          == (is_piece(before, from, to)
+            or (size - to == start and choices[..index].has(size - from)))
+      }
+
+      mirror[size - end].push(size - start)
+    }
+  }
+
+  mirror
+}
+
+fn points_forward(ends: [List<Int>]) -> Bool {
+  every start, choices in ends { choices.all(end => start < end <= ends.size) }
+}
+
+spec fn is_piece(ends: [List<Int>], start: Int, end: Int) -> Bool {
+  0 <= start < end <= ends.size and ends[start].has(end)
+}
+
+spec fn can_split(ends: [List<Int>], from: Int) -> Bool {
+  decreases ends.size - from
+
+  if not (0 <= from < ends.size) { return from == ends.size }
+  any end in from + 1..=ends.size { ends[from].has(end) and can_split(ends, end) }
+}
+
+spec fn is_best_piece(ends: [List<Int>], start: Int, end: Int) -> Bool {
+  is_piece(ends, start, end)
+    and can_split(ends, end)
+    and every other in ends[start] { other <= end or not can_split(ends, other) }
+}
+
+spec fn is_best_end(ends: [List<Int>], start: Int, best: Int?) -> Bool {
+  if best is some(end) {
+    can_split(ends, start) and is_best_piece(ends, start, end)
+  } else {
+    not can_split(ends, start)
+  }
+}
+
+spec fn is_split(ends: [List<Int>], cuts: [Int]) -> Bool {
+  cuts.first() == 0
+    and cuts.last() == ends.size
+    and every i in 1..cuts.size { is_piece(ends, cuts[i - 1], cuts[i]) }
+}
+
+// No two or more pieces in a row could have been one piece.
+spec fn keeps_pieces_whole(ends: [List<Int>], cuts: [Int]) -> Bool {
+  every i in 0..cuts.size {
+    every j in i + 2..cuts.size { not is_piece(ends, cuts[i], cuts[j]) }
+  }
+}
