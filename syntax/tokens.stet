@@ -1,0 +1,137 @@
+// Cuts a formula into numbers, declared names and symbols.
+
+import unicode
+import ./expr { Operator }
+import ./names as naming { Function, Names }
+import ./refusal { Refusal, Span }
+import ./splits
+
+pub type Bracket = round | square | curly
+
+pub type Kind =
+  | number(Text)
+  | variable(Text)
+  | constant(Text)
+  | function(Function)
+  | operator(Operator)
+  | open(Bracket)
+  | close(Bracket)
+  | comma
+  | end
+
+pub data Token { kind: Kind, span: Span }
+
+const numeric = ascii_set("0123456789.")
+
+table symbol(c: Char) -> Kind? {
+  '+'                      => :operator(:add)
+  '-' or '−' or '–'        => :operator(:subtract)
+  '*' or '×' or '·' or '⋅' => :operator(:multiply)
+  '/' or '÷'               => :operator(:divide)
+  '^'                      => :operator(:power)
+  '('                      => :open(:round)
+  ')'                      => :close(:round)
+  '['                      => :open(:square)
+  ']'                      => :close(:square)
+  '{'                      => :open(:curly)
+  '}'                      => :close(:curly)
+  ','                      => :comma
+  else                     => none
+}
+
+// The last token is always `:end`.
+pub fn scan(formula: Str, names: Names) -> List<Token> {
+  var scanner = Scanner { formula, names, at: 0, tokens: [] }
+  while scanner.next_char() is some(c) { scanner.read_from(c) }
+  scanner.emit(:end, 0)
+  take scanner.tokens
+}
+
+type Scanner { formula: Str, names: read Names, at: Size, tokens: List<Token> }
+
+fn Scanner.rest(self) -> Str { @formula[@at..] }
+
+fn Scanner.next_char(self) -> Char? {
+  var rest = @rest()
+  rest.next_char()
+}
+
+fn Scanner.span(self, size: Int) -> Span { Span { start: @at, end: @at + size } }
+
+fn Scanner.emit(edit self, take kind: Kind, size: Int) {
+  @tokens.push(Token { kind, span: @span(size) })
+  @at += size
+}
+
+fn Scanner.read_from(edit self, first: Char) {
+  if first.is_space() {
+    @at += first.utf8_size()
+  } else if first is '0'..='9' | '.' {
+    @read_number()
+  } else if naming.starts_name(first) {
+    @read_word()
+  } else if @rest().starts_with("**") {
+    @emit(:operator(:power), 2)
+  } else if symbol(first) is some(kind) {
+    @emit(kind, first.utf8_size())
+  } else {
+    fail Refusal { problem: :unexpected_character(first), span: @span(first.utf8_size()) }
+  }
+}
+
+fn Scanner.read_number(edit self) {
+  size = @rest().skip(0, numeric)
+  (whole, fraction) = @rest()[..size].cut('.')
+  if fraction is some(places) and (places.is_empty() or places.has('.')) {
+    fail Refusal { problem: :malformed_number, span: @span(size) }
+  }
+
+  leading_zero = if whole.is_empty() { "0" } else { "" }
+  @emit(:number(leading_zero + @rest()[..size]), size)
+}
+
+// A word is a run of names and numbers with nothing between them, such as "xsin2y".
+fn Scanner.read_word(edit self) {
+  word = leading_word(@formula[@at..])
+  cuts = splits.longest_first(piece_ends(word, @names))
+    else fail Refusal { problem: :unknown_name(word), span: @span(word.size) }
+
+  for index in 1..cuts.size {
+    piece = word[cuts[index - 1]..cuts[index]]
+    if name_kind(piece, @names) is some(kind) { @emit(kind, piece.size) } else { @read_number() }
+  }
+}
+
+fn leading_word(text: Str) -> Str {
+  unicode.split_prefix_where(text, c => naming.continues_name(c) or c == '.').0
+}
+
+fn name_kind(name: Str, names: Names) -> Kind? {
+  match try names.meaning(name) {
+    :variable => :variable(name)
+    :constant => :constant(name)
+    :function(function) => :function(function)
+  }
+}
+
+// For each position in a word, lists the ends of the names and numbers that begin there. None ends
+// inside a number, or "log100" could be read as the log10 of 0.
+fn piece_ends(word: Str, names: Names) -> List<List<Int>> {
+  var ends = List.filled(word.size, List<Int>())
+  for start in 0..word.size {
+    if not can_cut(word, start) { continue }
+
+    ends[start] = if numeric.has(word[start]) {
+      [word.skip(start, numeric)]
+    } else {
+      names.prefix_sizes(word[start..]).map(size => start + size).filter(end => can_cut(word, end))
+    }
+  }
+
+  ends
+}
+
+fn can_cut(word: Str, at: Int) -> Bool {
+  is_inside_number = 0 < at < word.size and numeric.has(word[at - 1]) and numeric.has(word[at])
+  word.is_boundary(at) and not is_inside_number
+}
