@@ -18,6 +18,21 @@ pub type Expr =
   | binary(Operator, Expr, Expr)
   | call(Text, List<Expr>)
 
+// The parser refuses a taller tree, so that code which recurses over one can't run out of stack.
+pub const max_height = 500
+
+// This recurses no deeper than `levels`, however tall the tree is.
+internal fn Expr.is_within(self, levels: Size) -> Bool {
+  if levels == 0 { return false }
+
+  match self {
+    :number(_) | :variable(_) | :constant(_) => true
+    :negate(operand) | :absolute(operand) => operand.is_within(levels - 1)
+    :binary(_, left, right) => left.is_within(levels - 1) and right.is_within(levels - 1)
+    :call(_, arguments) => arguments.all(argument => argument.is_within(levels - 1))
+  }
+}
+
 // Writes every operator out, with parentheses around each operation, so that there's nothing left
 // for a convention to settle.
 pub fn Expr.echo(self) -> Text {

@@ -1,11 +1,21 @@
 // Why a formula can't be read, in words for the person who typed it.
 
 import unicode
+import ./expr { max_height }
+import ./names { Arity }
 
 // Byte offsets into the formula, so that `formula[span.start..span.end]` is the text.
 pub data Span { start: Size, end: Size }
 
-pub type Problem = unexpected_character(Char) | unknown_name(Text) | malformed_number
+pub type Problem =
+  | unexpected_character(Char)
+  | unknown_name(Text)
+  | malformed_number
+  | missing_value
+  | misplaced_symbol
+  | unmatched_bracket
+  | wrong_argument_count(Text, Arity)
+  | too_deep
 
 pub data Refusal { problem: Problem, span: Span }
 
@@ -15,6 +25,12 @@ pub Refusal is Shown {
       :unexpected_character(c) => "{describe(c)} can't be used in a formula"
       :unknown_name(word) => "\"{word}\" isn't a known name, or a product of known names"
       :malformed_number => "a number can have one decimal point, with digits after it"
+      :missing_value => "a value is missing"
+      :misplaced_symbol => "this symbol can't be used here"
+      :unmatched_bracket => "this bracket has no partner"
+      :wrong_argument_count(name, :exactly(count)) => "{name} takes {arguments(count)}"
+      :wrong_argument_count(name, :at_least(count)) => "{name} takes at least {arguments(count)}"
+      :too_deep => "the formula is more than {max_height} levels deep"
     }
   }
 }
@@ -22,3 +38,5 @@ pub Refusal is Shown {
 fn describe(c: Char) -> Text {
   if unicode.is_printable(c) { "\"{c}\"" } else { "U+{Int(c).hex(4).upper_ascii()}" }
 }
+
+fn arguments(count: Int) -> Text { count.with_noun("argument", "arguments") }

@@ -1,0 +1,125 @@
+// Groups tokens into a tree, by recursive descent.
+
+import ./expr { Expr, Operator, max_height }
+import ./names { Function }
+import ./refusal { Problem, Refusal, Span }
+import ./tokens as scanning { Bracket, Kind, Token }
+
+pub fn group(tokens: [Token]) -> Expr fails Refusal {
+  too_deep = Refusal {
+    problem: :too_deep,
+    span: Span { start: 0, end: tokens[tokens.size - 1].span.end },
+  }
+
+  var parser = Parser { tokens, at: 0 }
+  tree = parser.sum() catch TooDeep(_) { fail too_deep }
+  if parser.next() is not :end { fail parser.unexpected() }
+  if not tree.is_within(max_height) { fail too_deep }
+  tree
+}
+
+type Parser { tokens: [Token], at: Size }
+
+fn Parser.next(self) -> read Kind { @tokens[@at].kind }
+
+fn Parser.span(self) -> Span { @tokens[@at].span }
+
+fn Parser.eat(edit self, kind: Kind) -> Bool {
+  if @next() != kind { return false }
+  @at += 1
+  true
+}
+
+fn Parser.eat_either(edit self, first: Operator, second: Operator) -> Operator? {
+  if @eat(:operator(first)) { first } else if @eat(:operator(second)) { second } else { none }
+}
+
+fn Parser.unexpected(self) -> Refusal {
+  problem: Problem = if @next() is :close(_) { :unmatched_bracket } else { :misplaced_symbol }
+  Refusal { problem, span: @span() }
+}
+
+fn Parser.sum(edit self) -> Expr {
+  var tree = @term()
+  while @eat_either(:add, :subtract) is some(operator) { tree = :binary(operator, tree, @term()) }
+  tree
+}
+
+fn Parser.term(edit self) -> Expr {
+  var tree = @factor()
+  while @eat_either(:multiply, :divide) is some(operator) {
+    tree = :binary(operator, tree, @factor())
+  }
+
+  tree
+}
+
+// A factor is a value with its signs and its exponent, such as -x^2.
+fn Parser.factor(edit self) -> Expr {
+  // Every recursion passes through here. An echo does so at most twice for each level of its tree,
+  // as in (-(-x)), so the echo of any tree that's accepted is within this limit.
+  max_depth 2 * max_height
+
+  if @eat(:operator(:add)) { return @factor() }
+  if @eat(:operator(:subtract)) { return :negate(@factor()) }
+  if @next() is :function(function) { return @call(function) }
+
+  base = @atom()
+  @raise(base)
+}
+
+// Applies the exponent that comes next, if there is one.
+fn Parser.raise(edit self, take base: Expr) -> Expr {
+  if @eat(:operator(:power)) { :binary(:power, base, @factor()) } else { base }
+}
+
+fn Parser.atom(edit self) -> Expr {
+  leaf: Expr = match @next() {
+    :open(bracket) => return @bracketed(bracket)
+    :number(digits) => :number(digits)
+    :variable(name) => :variable(name)
+    :constant(name) => :constant(name)
+    else => fail Refusal { problem: :missing_value, span: @span() }
+  }
+
+  @at += 1
+  leaf
+}
+
+fn Parser.bracketed(edit self, bracket: Bracket) -> Expr {
+  opening = @span()
+  @at += 1
+  tree = @sum()
+  @close(bracket, opening)
+  tree
+}
+
+fn Parser.bracketed_list(edit self, bracket: Bracket) -> List<Expr> {
+  opening = @span()
+  @at += 1
+  var trees: List<Expr> = [@sum()]
+  while @eat(:comma) { trees.push(@sum()) }
+  @close(bracket, opening)
+  trees
+}
+
+fn Parser.close(edit self, bracket: Bracket, opening: Span) {
+  if @next() is :end { fail Refusal { problem: :unmatched_bracket, span: opening } }
+  if not @eat(:close(bracket)) { fail @unexpected() }
+}
+
+fn Parser.call(edit self, function: Function) -> Expr {
+  name_span = @span()
+  @at += 1
+  :open(bracket) = @next() else fail Refusal { problem: :missing_value, span: @span() }
+  arguments = @bracketed_list(bracket)
+  @raise(apply(function, arguments, name_span))
+}
+
+fn apply(function: Function, take arguments: List<Expr>, span: Span) -> Expr {
+  if not function.arity.allows(arguments.size) {
+    fail Refusal { problem: :wrong_argument_count(function.name, function.arity), span }
+  }
+
+  :call(function.name, arguments)
+}

@@ -1,0 +1,31 @@
+import handmath { Function, Names }
+
+pub fn school_names() -> Names {
+  Names(
+    variables: ["a", "b", "c", "d", "h", "n", "x", "y", "x1"],
+    constants: ["pi", "e", "°"],
+    functions: [
+      Function("sin"),
+      Function("cos"),
+      Function("acos"),
+      Function("cosh"),
+      Function("ln"),
+      Function("√"),
+      Function("atan2", :exactly(2)),
+      Function("max", :at_least(2)),
+    ],
+  )
+}
+
+pub fn echo(formula: Str) -> Text { handmath.parse(formula, school_names()).echo }
+
+// The formula with the refused part marked, and then the message.
+pub fn refusal(formula: Str) -> Text {
+  names = school_names()
+  reading = handmath.parse(formula, names) catch e { return "{marked(formula, e.span)}: {e}" }
+  "accepted as {reading.echo}"
+}
+
+pub fn marked(formula: Str, span: handmath.Span) -> Text {
+  "{formula[..span.start]}«{formula[span.start..span.end]}»{formula[span.end..]}"
+}

@@ -1,0 +1,46 @@
+import handmath { Refusal }
+import ./helpers { echo, refusal, school_names }
+
+test echo {
+  "a + b * c ^ d"         => "(a + (b * (c ^ d)))"
+  "a - b - c"             => "((a - b) - c)"
+  "a / b / c * d"         => "(((a / b) / c) * d)"
+  "a ^ b ** c"            => "(a ^ (b ^ c))"
+  "-x^2"                  => "(-(x ^ 2))"
+  "2^-x * +3"             => "((2 ^ (-x)) * 3)"
+  `{[a − b] × c} ÷ (d)`   => "(((a - b) * c) / d)"
+  "max(a, b + 1, sin(c))" => "max(a, b + 1, sin(c))"
+}
+
+test refusal {
+  ""          => "«»: a value is missing"
+  "a + * b"   => "a + «*» b: a value is missing"
+  "sin()"     => "sin(«)»: a value is missing"
+  "(a + (b)"  => "«(»a + (b): this bracket has no partner"
+  "a)"        => "a«)»: this bracket has no partner"
+  "(a]"       => "(a«]»: this bracket has no partner"
+  "1,5"       => "1«,»5: this symbol can't be used here"
+  "y = 2"     => `y «=» 2: "=" can't be used in a formula`
+  "y\u{1b}"   => "y«\u{1b}»: U+001B can't be used in a formula"
+  "1.2.3"     => "«1.2.3»: a number can have one decimal point, with digits after it"
+  "tan(x)"    => `«tan»(x): "tan" isn't a known name, or a product of known names`
+  "sin(a, b)" => "«sin»(a, b): sin takes 1 argument"
+  "max(a)"    => "«max»(a): max takes at least 2 arguments"
+}
+
+test "the tree tells variables from constants" {
+  tree = handmath.parse("pi * x", school_names()).tree
+  expect tree == :binary(:multiply, :constant("pi"), :variable("x"))
+}
+
+test "the tallest tree's echo can be read, and a taller tree is refused" {
+  (before, after) = each(("-", ""), ("x^", ""), ("", "+x"), ("sin(", ")"), ("x*(", ")"))
+  tallest = echo(before.repeat(499) + "x" + after.repeat(499))
+  expect echo(tallest) == tallest
+
+  levels = each(500, 100_000)
+  expect echo(before.repeat(levels) + "x" + after.repeat(levels)) fails Refusal {
+    problem: :too_deep,
+    ..,
+  }
+}
