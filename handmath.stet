@@ -2,6 +2,7 @@
 
 pub module
 
+import ./syntax/conventions as settling { Referee }
 import ./syntax/expr
 import ./syntax/grammar
 import ./syntax/names as naming
@@ -15,6 +16,10 @@ pub type Function = naming.Function
 pub type Arity = naming.Arity
 pub type NameError = naming.NameError
 
+pub type Conventions = settling.Conventions
+pub type Question = settling.Question
+pub type Reach = settling.Reach
+
 pub type Expr = expr.Expr
 pub type Operator = expr.Operator
 
@@ -22,9 +27,48 @@ pub type Refusal = refusal.Refusal
 pub type Problem = refusal.Problem
 pub type Span = refusal.Span
 
-pub data Reading { tree: Expr, echo: Text }
+pub data Reading { tree: Expr, echo: Text, warnings: List<Warning> }
 
-pub fn parse(formula: Str, names: Names) -> Reading fails Refusal {
-  tree = grammar.group(tokens.scan(formula, names))
-  Reading { echo: tree.echo(), tree }
+// A grouping that a convention settled. `span` is where the two readings part, and the other
+// reading is of the whole formula, with just this grouping settled the other way.
+pub data Warning { question: Question, span: Span, other_tree: Expr, other_echo: Text }
+
+pub Warning is Shown {
+  fn text(self) -> Text {
+    "readers differ on {@question.topic}, so this could be {@other_echo}"
+  }
+}
+
+// Each ambiguity costs another parse and another copy of the formula. `max_ambiguities` keeps that
+// from growing with the square of a hostile formula's size.
+pub fn parse(
+  formula: Str,
+  names: Names,
+  conventions: Conventions = Conventions {},
+  max_ambiguities: Size = 100,
+) -> Reading fails Refusal {
+  var referee = Referee(conventions)
+  tree = read_tree(formula, names, edit referee)
+  if referee.asked.get(max_ambiguities) is some(excess) {
+    fail Refusal { problem: :too_ambiguous(max_ambiguities), span: excess.span }
+  }
+
+  var warnings = List<Warning>()
+  for index, ambiguity in referee.asked {
+    var dissenter = Referee(conventions, overruled: index)
+    other_tree = read_tree(formula, names, edit dissenter)
+    warnings.push(Warning {
+      question: ambiguity.question,
+      span: ambiguity.span,
+      other_echo: other_tree.echo(),
+      other_tree,
+    })
+  }
+
+  warnings.sort_by(warning => warning.span.start)
+  Reading { echo: tree.echo(), tree, warnings }
+}
+
+fn read_tree(formula: Str, names: Names, edit referee: Referee) -> Expr {
+  grammar.group(tokens.scan(formula, names), edit referee)
 }

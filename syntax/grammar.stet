@@ -1,28 +1,33 @@
 // Groups tokens into a tree, by recursive descent.
 
+import ./conventions { Question, Referee }
 import ./expr { Expr, Operator, max_height }
 import ./names { Function }
 import ./refusal { Problem, Refusal, Span }
 import ./tokens as scanning { Bracket, Kind, Token }
 
-pub fn group(tokens: [Token]) -> Expr fails Refusal {
+pub fn group(tokens: [Token], edit referee: Referee) -> Expr fails Refusal {
   too_deep = Refusal {
     problem: :too_deep,
     span: Span { start: 0, end: tokens[tokens.size - 1].span.end },
   }
 
-  var parser = Parser { tokens, at: 0 }
+  var parser = Parser { tokens, at: 0, referee }
   tree = parser.sum() catch TooDeep(_) { fail too_deep }
   if parser.next() is not :end { fail parser.unexpected() }
   if not tree.is_within(max_height) { fail too_deep }
+
+  referee = take parser.referee
   tree
 }
 
-type Parser { tokens: [Token], at: Size }
+type Parser { tokens: [Token], at: Size, referee: Referee }
 
 fn Parser.next(self) -> read Kind { @tokens[@at].kind }
 
 fn Parser.span(self) -> Span { @tokens[@at].span }
+
+fn Parser.ask(edit self, question: Question) -> Bool { @referee.ask(question, @span()) }
 
 fn Parser.eat(edit self, kind: Kind) -> Bool {
   if @next() != kind { return false }
@@ -30,8 +35,8 @@ fn Parser.eat(edit self, kind: Kind) -> Bool {
   true
 }
 
-fn Parser.eat_either(edit self, first: Operator, second: Operator) -> Operator? {
-  if @eat(:operator(first)) { first } else if @eat(:operator(second)) { second } else { none }
+fn Parser.eat_sign(edit self) -> Operator? {
+  if @eat(:operator(:add)) { :add } else if @eat(:operator(:subtract)) { :subtract } else { none }
 }
 
 fn Parser.unexpected(self) -> Refusal {
@@ -41,17 +46,52 @@ fn Parser.unexpected(self) -> Refusal {
 
 fn Parser.sum(edit self) -> Expr {
   var tree = @term()
-  while @eat_either(:add, :subtract) is some(operator) { tree = :binary(operator, tree, @term()) }
+  while @eat_sign() is some(operator) { tree = :binary(operator, tree, @term()) }
   tree
 }
 
 fn Parser.term(edit self) -> Expr {
   var tree = @factor()
-  while @eat_either(:multiply, :divide) is some(operator) {
-    tree = :binary(operator, tree, @factor())
+  while @continues_term() { tree = @extend(tree) }
+  tree
+}
+
+fn Parser.continues_term(self) -> Bool {
+  @next() is :operator(:multiply | :divide) or @next().starts_value()
+}
+
+// Multiplies or divides by whatever comes next in a term.
+fn Parser.extend(edit self, take left: Expr) -> Expr {
+  if @eat(:operator(:multiply)) { return :binary(:multiply, left, @factor()) }
+  if @eat(:operator(:divide)) {
+    return :binary(:divide, left, @operand(:divisor, takes_calls: true))
+  }
+
+  @implied_product(left)
+}
+
+// Every multiplication that isn't written is inserted here.
+fn Parser.implied_product(edit self, take left: Expr) -> Expr {
+  previous = @tokens[@at - 1]
+  if previous.kind is :number(_) and @next() is :number(_) {
+    fail Refusal { problem: :adjacent_numbers, span: previous.span.through(@span()) }
+  }
+
+  :binary(:multiply, left, @factor())
+}
+
+// Reads a factor, and the implied product that it starts if the convention reaches that far.
+fn Parser.operand(edit self, question: Question, takes_calls: Bool) -> Expr {
+  var tree = @factor()
+  if @has_implied_factor(takes_calls) and @ask(question) {
+    while @has_implied_factor(takes_calls) { tree = @implied_product(tree) }
   }
 
   tree
+}
+
+fn Parser.has_implied_factor(self, takes_calls: Bool) -> Bool {
+  if @next() is :function(_) { takes_calls } else { @next().starts_value() }
 }
 
 // A factor is a value with its signs and its exponent, such as -x^2.
@@ -70,7 +110,12 @@ fn Parser.factor(edit self) -> Expr {
 
 // Applies the exponent that comes next, if there is one.
 fn Parser.raise(edit self, take base: Expr) -> Expr {
-  if @eat(:operator(:power)) { :binary(:power, base, @factor()) } else { base }
+  if @eat(:operator(:power)) { :binary(:power, base, @exponent()) } else { base }
+}
+
+// Brackets say where an exponent ends, as in x^(n-1)y, and so does a function, as in x^2 sin x.
+fn Parser.exponent(edit self) -> Expr {
+  if @next() is :open(_) { @factor() } else { @operand(:exponent, takes_calls: false) }
 }
 
 fn Parser.atom(edit self) -> Expr {

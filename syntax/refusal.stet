@@ -7,15 +7,19 @@ import ./names { Arity }
 // Byte offsets into the formula, so that `formula[span.start..span.end]` is the text.
 pub data Span { start: Size, end: Size }
 
+internal fn Span.through(self, last: Span) -> Span { Span { start: @start, end: last.end } }
+
 pub type Problem =
   | unexpected_character(Char)
   | unknown_name(Text)
   | malformed_number
+  | adjacent_numbers
   | missing_value
   | misplaced_symbol
   | unmatched_bracket
   | wrong_argument_count(Text, Arity)
   | too_deep
+  | too_ambiguous(Size)
 
 pub data Refusal { problem: Problem, span: Span }
 
@@ -25,12 +29,14 @@ pub Refusal is Shown {
       :unexpected_character(c) => "{describe(c)} can't be used in a formula"
       :unknown_name(word) => "\"{word}\" isn't a known name, or a product of known names"
       :malformed_number => "a number can have one decimal point, with digits after it"
+      :adjacent_numbers => "two numbers need an operator between them"
       :missing_value => "a value is missing"
       :misplaced_symbol => "this symbol can't be used here"
       :unmatched_bracket => "this bracket has no partner"
       :wrong_argument_count(name, :exactly(count)) => "{name} takes {arguments(count)}"
       :wrong_argument_count(name, :at_least(count)) => "{name} takes at least {arguments(count)}"
       :too_deep => "the formula is more than {max_height} levels deep"
+      :too_ambiguous(limit) => "the formula has more ambiguities than the limit of {limit}"
     }
   }
 }

@@ -19,6 +19,10 @@ pub type Kind =
   | comma
   | end
 
+pub fn Kind.starts_value(self) -> Bool {
+  self is :number(_) | :variable(_) | :constant(_) | :function(_) | :open(_)
+}
+
 pub data Token { kind: Kind, span: Span }
 
 const numeric = ascii_set("0123456789.")

@@ -1,4 +1,4 @@
-import handmath { Function, Names }
+import handmath { Conventions, Function, Names }
 
 pub fn school_names() -> Names {
   Names(
@@ -18,6 +18,12 @@ pub fn school_names() -> Names {
 }
 
 pub fn echo(formula: Str) -> Text { handmath.parse(formula, school_names()).echo }
+
+// The echo, and then the other reading that each warning shows.
+pub fn readings(formula: Str, conventions: Conventions = Conventions {}) -> List<Text> {
+  reading = handmath.parse(formula, school_names(), conventions)
+  [reading.echo] + reading.warnings.map(warning => warning.other_echo)
+}
 
 // The formula with the refused part marked, and then the message.
 pub fn refusal(formula: Str) -> Text {
