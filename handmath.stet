@@ -19,6 +19,8 @@ pub type NameError = naming.NameError
 pub type Conventions = settling.Conventions
 pub type Question = settling.Question
 pub type Reach = settling.Reach
+pub type Boundary = settling.Boundary
+pub type CallPower = settling.CallPower
 
 pub type Expr = expr.Expr
 pub type Operator = expr.Operator

@@ -5,21 +5,38 @@ import ./refusal { Span }
 // How much of an implied product such as 2x an operand takes.
 pub type Reach = first_factor | whole_product
 
+// What an argument that has no brackets does when it meets something.
+pub type Boundary = stops | continues
+
+pub type CallPower = of_result | of_argument
+
 pub data Conventions {
-  divisor: Reach = :whole_product,  // 1/2x is (1/2)x or 1/(2x).
-  exponent: Reach = :first_factor,  // e^2x is (e^2)x or e^(2x).
+  divisor: Reach = :whole_product,          // 1/2x is (1/2)x or 1/(2x).
+  exponent: Reach = :first_factor,          // e^2x is (e^2)x or e^(2x).
+  argument: Reach = :whole_product,         // sin 3x is (sin 3)x or sin(3x).
+  argument_at_operator: Boundary = :stops,  // sin x/2 is (sin x)/2 or sin(x/2), and so with *.
+  argument_at_function: Boundary = :stops,  // ln x sin y is (ln x)(sin y) or ln(x sin y).
+  call_power: CallPower = :of_result,       // ln(x)^2 is (ln x)^2 or ln(x^2).
 }
 
 // Each question is settled by the field of Conventions that has its name.
-pub table Question | topic: Str {
-  divisor          | "where the divisor ends"
-  exponent         | "where the exponent ends"
+pub table Question     | topic: Str {
+  divisor              | "where the divisor ends"
+  exponent             | "where the exponent ends"
+  argument             | "where the function's argument ends"
+  argument_at_operator | "whether this operator is inside the function's argument"
+  argument_at_function | "whether one function's argument includes the next function"
+  call_power           | "whether the power is of the function's result or of its argument"
 }
 
 fn Conventions.says_yes(self, question: Question) -> Bool {
   match question {
     :divisor => @divisor == :whole_product
     :exponent => @exponent == :whole_product
+    :argument => @argument == :whole_product
+    :argument_at_operator => @argument_at_operator == :continues
+    :argument_at_function => @argument_at_function == :continues
+    :call_power => @call_power == :of_argument
   }
 }
 

@@ -52,7 +52,7 @@ fn Parser.sum(edit self) -> Expr {
 
 fn Parser.term(edit self) -> Expr {
   var tree = @factor()
-  while @continues_term() { tree = @extend(tree) }
+  while @continues_term() { tree = @extend(tree, divisor_takes_calls: true) }
   tree
 }
 
@@ -60,11 +60,12 @@ fn Parser.continues_term(self) -> Bool {
   @next() is :operator(:multiply | :divide) or @next().starts_value()
 }
 
-// Multiplies or divides by whatever comes next in a term.
-fn Parser.extend(edit self, take left: Expr) -> Expr {
+// Multiplies or divides by whatever comes next in a term. Inside a bare argument, a divisor leaves
+// the next function alone, since another convention says whether the argument includes that.
+fn Parser.extend(edit self, take left: Expr, divisor_takes_calls: Bool) -> Expr {
   if @eat(:operator(:multiply)) { return :binary(:multiply, left, @factor()) }
   if @eat(:operator(:divide)) {
-    return :binary(:divide, left, @operand(:divisor, takes_calls: true))
+    return :binary(:divide, left, @operand(:divisor, divisor_takes_calls))
   }
 
   @implied_product(left)
@@ -156,9 +157,40 @@ fn Parser.close(edit self, bracket: Bracket, opening: Span) {
 fn Parser.call(edit self, function: Function) -> Expr {
   name_span = @span()
   @at += 1
-  :open(bracket) = @next() else fail Refusal { problem: :missing_value, span: @span() }
+  :open(bracket) = @next() else return apply(function, [@bare_argument()], name_span)
+
   arguments = @bracketed_list(bracket)
+  if arguments is [only] and @next() is :operator(:power) and @ask(:call_power) {
+    return apply(function, [@raise(only)], name_span)
+  }
+
   @raise(apply(function, arguments, name_span))
+}
+
+fn Parser.bare_argument(edit self) -> Expr {
+  var tree = @factor(), granted = List<Question>()
+  while @continues_term() {
+    // A question is asked once for each argument, so that sin 2xy has one warning.
+    question = @argument_question()
+    if not (granted.has(question) or @ask(question)) { break }
+
+    granted.push_unique(question)
+    tree = @extend(tree, divisor_takes_calls: false)
+  }
+
+  tree
+}
+
+// What has to be allowed for a bare argument to take in the next factor.
+fn Parser.argument_question(self) -> Question {
+  has_operator = @next() is :operator(_)
+  if @tokens[if has_operator { @at + 1 } else { @at }].kind is :function(_) {
+    :argument_at_function
+  } else if has_operator {
+    :argument_at_operator
+  } else {
+    :argument
+  }
 }
 
 fn apply(function: Function, take arguments: List<Expr>, span: Span) -> Expr {
