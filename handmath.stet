@@ -6,8 +6,9 @@ import ./syntax/conventions as settling { Referee }
 import ./syntax/expr
 import ./syntax/grammar
 import ./syntax/names as naming
+import ./syntax/pairing
 import ./syntax/refusal
-import ./syntax/tokens
+import ./syntax/tokens { scan }
 
 pub type ArgumentCount = naming.ArgumentCount
 
@@ -21,6 +22,7 @@ pub type Question = settling.Question
 pub type Reach = settling.Reach
 pub type Boundary = settling.Boundary
 pub type CallPower = settling.CallPower
+pub type Bars = settling.Bars
 
 pub type Expr = expr.Expr
 pub type Operator = expr.Operator
@@ -72,5 +74,7 @@ pub fn parse(
 }
 
 fn read_tree(formula: Str, names: Names, edit referee: Referee) -> Expr {
-  grammar.group(tokens.scan(formula, names), edit referee)
+  var tokens = scan(formula, names)
+  pairing.pair(edit tokens, edit referee)
+  grammar.group(tokens, edit referee)
 }

@@ -9,6 +9,7 @@ pub type Reach = first_factor | whole_product
 pub type Boundary = stops | continues
 
 pub type CallPower = of_result | of_argument
+pub type Bars = side_by_side | nested
 
 pub data Conventions {
   divisor: Reach = :whole_product,          // 1/2x is (1/2)x or 1/(2x).
@@ -17,6 +18,7 @@ pub data Conventions {
   argument_at_operator: Boundary = :stops,  // sin x/2 is (sin x)/2 or sin(x/2), and so with *.
   argument_at_function: Boundary = :stops,  // ln x sin y is (ln x)(sin y) or ln(x sin y).
   call_power: CallPower = :of_result,       // ln(x)^2 is (ln x)^2 or ln(x^2).
+  bars: Bars = :side_by_side,               // |a|b|c| is (|a|)b(|c|) or |a(|b|)c|.
 }
 
 // Each question is settled by the field of Conventions that has its name.
@@ -27,6 +29,7 @@ pub table Question     | topic: Str {
   argument_at_operator | "whether this operator is inside the function's argument"
   argument_at_function | "whether one function's argument includes the next function"
   call_power           | "whether the power is of the function's result or of its argument"
+  bars                 | "how the bars pair up"
 }
 
 fn Conventions.says_yes(self, question: Question) -> Bool {
@@ -37,6 +40,7 @@ fn Conventions.says_yes(self, question: Question) -> Bool {
     :argument_at_operator => @argument_at_operator == :continues
     :argument_at_function => @argument_at_function == :continues
     :call_power => @call_power == :of_argument
+    :bars => @bars == :nested
   }
 }
 

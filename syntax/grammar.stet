@@ -3,9 +3,10 @@
 import ./conventions { Question, Referee }
 import ./expr { Expr, Operator, max_height }
 import ./names { Function }
-import ./refusal { Problem, Refusal, Span }
-import ./tokens as scanning { Bracket, Kind, Token }
+import ./refusal { Refusal, Span }
+import ./tokens as scanning { Kind, Token }
 
+// The brackets and bars have to be paired already.
 pub fn group(tokens: [Token], edit referee: Referee) -> Expr fails Refusal {
   too_deep = Refusal {
     problem: :too_deep,
@@ -14,7 +15,7 @@ pub fn group(tokens: [Token], edit referee: Referee) -> Expr fails Refusal {
 
   var parser = Parser { tokens, at: 0, referee }
   tree = parser.sum() catch TooDeep(_) { fail too_deep }
-  if parser.next() is not :end { fail parser.unexpected() }
+  parser.close(:end)
   if not tree.is_within(max_height) { fail too_deep }
 
   referee = take parser.referee
@@ -39,9 +40,8 @@ fn Parser.eat_sign(edit self) -> Operator? {
   if @eat(:operator(:add)) { :add } else if @eat(:operator(:subtract)) { :subtract } else { none }
 }
 
-fn Parser.unexpected(self) -> Refusal {
-  problem: Problem = if @next() is :close(_) { :unmatched_bracket } else { :misplaced_symbol }
-  Refusal { problem, span: @span() }
+fn Parser.close(edit self, closing: Kind) {
+  if not @eat(closing) { fail Refusal { problem: :misplaced_symbol, span: @span() } }
 }
 
 fn Parser.sum(edit self) -> Expr {
@@ -121,7 +121,8 @@ fn Parser.exponent(edit self) -> Expr {
 
 fn Parser.atom(edit self) -> Expr {
   leaf: Expr = match @next() {
-    :open(bracket) => return @bracketed(bracket)
+    :open(bracket) => return @enclosed(:close(bracket))
+    :open_bar => return :absolute(@enclosed(:close_bar))
     :number(digits) => :number(digits)
     :variable(name) => :variable(name)
     :constant(name) => :constant(name)
@@ -132,26 +133,19 @@ fn Parser.atom(edit self) -> Expr {
   leaf
 }
 
-fn Parser.bracketed(edit self, bracket: Bracket) -> Expr {
-  opening = @span()
+fn Parser.enclosed(edit self, closing: Kind) -> Expr {
   @at += 1
   tree = @sum()
-  @close(bracket, opening)
+  @close(closing)
   tree
 }
 
-fn Parser.bracketed_list(edit self, bracket: Bracket) -> List<Expr> {
-  opening = @span()
+fn Parser.enclosed_list(edit self, closing: Kind) -> List<Expr> {
   @at += 1
   var trees: List<Expr> = [@sum()]
   while @eat(:comma) { trees.push(@sum()) }
-  @close(bracket, opening)
+  @close(closing)
   trees
-}
-
-fn Parser.close(edit self, bracket: Bracket, opening: Span) {
-  if @next() is :end { fail Refusal { problem: :unmatched_bracket, span: opening } }
-  if not @eat(:close(bracket)) { fail @unexpected() }
 }
 
 fn Parser.call(edit self, function: Function) -> Expr {
@@ -159,7 +153,7 @@ fn Parser.call(edit self, function: Function) -> Expr {
   @at += 1
   :open(bracket) = @next() else return apply(function, [@bare_argument()], name_span)
 
-  arguments = @bracketed_list(bracket)
+  arguments = @enclosed_list(:close(bracket))
   if arguments is [only] and @next() is :operator(:power) and @ask(:call_power) {
     return apply(function, [@raise(only)], name_span)
   }

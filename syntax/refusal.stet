@@ -17,6 +17,7 @@ pub type Problem =
   | missing_value
   | misplaced_symbol
   | unmatched_bracket
+  | unpaired_bar
   | wrong_argument_count(Text, Arity)
   | too_deep
   | too_ambiguous(Size)
@@ -33,6 +34,7 @@ pub Refusal is Shown {
       :missing_value => "a value is missing"
       :misplaced_symbol => "this symbol can't be used here"
       :unmatched_bracket => "this bracket has no partner"
+      :unpaired_bar => "the bars can't be paired with a value inside each pair"
       :wrong_argument_count(name, :exactly(count)) => "{name} takes {arguments(count)}"
       :wrong_argument_count(name, :at_least(count)) => "{name} takes at least {arguments(count)}"
       :too_deep => "the formula is more than {max_height} levels deep"

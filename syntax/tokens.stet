@@ -17,10 +17,17 @@ pub type Kind =
   | open(Bracket)
   | close(Bracket)
   | comma
+  | bar
+  | open_bar
+  | close_bar
   | end
 
 pub fn Kind.starts_value(self) -> Bool {
-  self is :number(_) | :variable(_) | :constant(_) | :function(_) | :open(_)
+  self is :number(_) | :variable(_) | :constant(_) | :function(_) | :open(_) | :open_bar
+}
+
+pub fn Kind.ends_value(self) -> Bool {
+  self is :number(_) | :variable(_) | :constant(_) | :close(_) | :close_bar
 }
 
 pub data Token { kind: Kind, span: Span }
@@ -40,6 +47,7 @@ table symbol(c: Char) -> Kind? {
   '{'                      => :open(:curly)
   '}'                      => :close(:curly)
   ','                      => :comma
+  '|'                      => :bar
   else                     => none
 }
 

@@ -1,0 +1,101 @@
+// Matches brackets, and decides whether each vertical bar opens or closes.
+
+import ./bar_depths { Depths, Run }
+import ./conventions { Referee }
+import ./refusal { Refusal, Span }
+import ./tokens as scanning { Kind, Token }
+
+// The bars that are directly inside one pair of brackets, which can only pair with each other.
+type Group { opening: Size?, runs: List<PlacedRun> = [] }
+
+// `first` is the position of the run's first token.
+type PlacedRun { run: Run, first: Size, span: Span, is_before_plus: Bool }
+
+// Replaces every `:bar` with `:open_bar` or `:close_bar`.
+pub fn pair(edit tokens: List<Token>, edit referee: Referee) {
+  var group = Group { opening: none }, enclosing = List<Group>(), is_after_value = false
+  for at in 0..tokens.size {
+    token = tokens[at]
+    unmatched = Refusal { problem: :unmatched_bracket, span: token.span }
+    match token.kind {
+      :bar => if at == 0 or tokens[at - 1].kind is not :bar {
+        group.runs.push(run_at(tokens, at, is_after_value))
+      }
+      :open(_) => enclosing.push(replace(edit group, Group { opening: at }))
+      :close(bracket) => {
+        opening = group.opening else fail unmatched
+        if tokens[opening].kind != :open(bracket) { fail unmatched }
+
+        pair_bars(edit tokens, group.runs, edit referee)
+        group = enclosing.pop() else panic("a group that was opened is inside another")
+      }
+      :comma => pair_bars(edit tokens, replace(edit group.runs, []), edit referee)
+      else => {}
+    }
+
+    is_after_value = token.kind.ends_value()
+  }
+
+  if group.opening is some(opening) {
+    fail Refusal { problem: :unmatched_bracket, span: tokens[opening].span }
+  }
+
+  pair_bars(edit tokens, group.runs, edit referee)
+}
+
+fn run_at(tokens: [Token], first: Size, is_after_value: Bool) -> PlacedRun {
+  size =
+    tokens[first..].find_where(token => token.kind is not :bar) else panic("the last token is :end")
+  next = tokens[first + size].kind
+  can_open = next.starts_value() or next is :operator(:add | :subtract)
+  PlacedRun {
+    run: Run { size, can_close: is_after_value, can_open },
+    first,
+    span: tokens[first].span.through(tokens[first + size - 1].span),
+    is_before_plus: next is :operator(:add),
+  }
+}
+
+fn pair_bars(edit tokens: List<Token>, typed_runs: [PlacedRun], edit referee: Referee) {
+  runs = prefer_sums(typed_runs)
+  depths = workable_depths(runs)
+  var depth = 0
+  for index, placed in runs {
+    (fewest, most) = placed.run.closings(depths[index], depth)
+      else panic("every depth that's reached was found to be workable")
+    closes = if fewest < most and referee.ask(:bars, placed.span) { fewest } else { most }
+    for bar in 0..placed.run.size {
+      tokens[placed.first + bar].kind = if bar < closes { :close_bar } else { :open_bar }
+    }
+
+    depth += placed.run.size - 2 * closes
+  }
+}
+
+// Nobody finds |+2| in the middle of |x|+2|y|. So bars between a value and a plus sign all close,
+// unless that leaves no way to pair them, as in 2|+3|.
+fn prefer_sums(runs: [PlacedRun]) -> List<PlacedRun> {
+  var preferred = copy runs
+  for edit placed in preferred {
+    if placed.run.can_close and placed.is_before_plus { placed.run.can_open = false }
+  }
+
+  _ = workable_depths(preferred) catch Refusal(_) { return copy runs }
+  preferred
+}
+
+// For each run, finds the depths just after it from which all the later bars can be paired.
+fn workable_depths(runs: [PlacedRun]) -> List<Depths> {
+  var depths = List<Depths>(), workable = Depths { low: 0, high: 0 }
+  for placed in reverse runs {
+    depths.push(workable)
+    workable = placed.run.depths_before(workable)
+      else fail Refusal { problem: :unpaired_bar, span: placed.span }
+  }
+
+  if workable.low > 0 {
+    fail Refusal { problem: :unpaired_bar, span: runs[runs.size - 1].span }
+  }
+
+  depths.reversed()
+}
