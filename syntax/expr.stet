@@ -19,7 +19,7 @@ pub type Expr =
   | call(Text, List<Expr>)
 
 // The parser refuses a taller tree, so that code which recurses over one can't run out of stack.
-pub const max_height = 500
+pub const max_height = 200
 
 // This recurses no deeper than `levels`, however tall the tree is.
 internal fn Expr.is_within(self, levels: Size) -> Bool {

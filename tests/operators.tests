@@ -35,10 +35,10 @@ test "the tree tells variables from constants" {
 
 test "the tallest tree's echo can be read, and a taller tree is refused" {
   (before, after) = each(("-", ""), ("x^", ""), ("", "+x"), ("sin(", ")"), ("x*(", ")"))
-  tallest = echo(before.repeat(499) + "x" + after.repeat(499))
+  tallest = echo(before.repeat(199) + "x" + after.repeat(199))
   expect echo(tallest) == tallest
 
-  levels = each(500, 100_000)
+  levels = each(200, 100_000)
   expect echo(before.repeat(levels) + "x" + after.repeat(levels)) fails Refusal {
     problem: :too_deep,
     ..,
