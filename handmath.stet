@@ -76,5 +76,5 @@ pub fn parse(
 fn read_tree(formula: Str, names: Names, edit referee: Referee) -> Expr {
   var tokens = scan(formula, names)
   pairing.pair(edit tokens, edit referee)
-  grammar.group(tokens, edit referee)
+  grammar.group(tokens, names, edit referee)
 }

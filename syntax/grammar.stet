@@ -2,18 +2,18 @@
 
 import ./conventions { Question, Referee }
 import ./expr { Expr, Operator, max_height }
-import ./names { Function }
+import ./names as naming { Function, Names }
 import ./refusal { Refusal, Span }
 import ./tokens as scanning { Kind, Token }
 
 // The brackets and bars have to be paired already.
-pub fn group(tokens: [Token], edit referee: Referee) -> Expr fails Refusal {
+pub fn group(tokens: [Token], names: Names, edit referee: Referee) -> Expr fails Refusal {
   too_deep = Refusal {
     problem: :too_deep,
     span: Span { start: 0, end: tokens[tokens.size - 1].span.end },
   }
 
-  var parser = Parser { tokens, at: 0, referee }
+  var parser = Parser { tokens, names, at: 0, referee }
   tree = parser.sum() catch TooDeep(_) { fail too_deep }
   parser.close(:end)
   if not tree.is_within(max_height) { fail too_deep }
@@ -22,7 +22,7 @@ pub fn group(tokens: [Token], edit referee: Referee) -> Expr fails Refusal {
   tree
 }
 
-type Parser { tokens: [Token], at: Size, referee: Referee }
+type Parser { tokens: [Token], names: read Names, at: Size, referee: Referee }
 
 fn Parser.next(self) -> read Kind { @tokens[@at].kind }
 
@@ -151,6 +151,29 @@ fn Parser.enclosed_list(edit self, closing: Kind) -> List<Expr> {
 fn Parser.call(edit self, function: Function) -> Expr {
   name_span = @span()
   @at += 1
+  if not @eat(:operator(:power)) { return @applied(function, name_span) }
+
+  power = @function_power()
+  if power is not :negate(:number("1")) {
+    return :binary(:power, @applied(function, name_span), power)
+  }
+
+  // Few people mean 1/sin x by sin^-1 x, so that's no fallback for a missing inverse.
+  span = name_span.through(@tokens[@at - 1].span)
+  inverse = function.inverse else fail Refusal { problem: :no_inverse(function.name), span }
+  @applied(@names.function(inverse) else panic("Names.new checks each inverse"), span)
+}
+
+// The power in sin^2x is one value, since what follows it is the argument.
+fn Parser.function_power(edit self) -> Expr {
+  sign = @eat_sign()
+
+  // Bars were paired before anyone could know that an argument has to follow these.
+  if @next() is :open_bar { fail Refusal { problem: :misplaced_symbol, span: @span() } }
+  if sign == :subtract { :negate(@atom()) } else { @atom() }
+}
+
+fn Parser.applied(edit self, function: Function, name_span: Span) -> Expr {
   :open(bracket) = @next() else return apply(function, [@bare_argument()], name_span)
 
   arguments = @enclosed_list(:close(bracket))

@@ -12,19 +12,23 @@ pub fn Arity.allows(self, count: Int) -> Bool {
   }
 }
 
-pub data Function { name: Text, arity: Arity }
+// `inverse` names the declared function that a power of -1 stands for, as in sin^-1 x.
+pub data Function { name: Text, arity: Arity, inverse: Text? }
 
-pub fn Function.new(name: Str, arity: Arity = :exactly(1)) -> Function { Function { name, arity } }
+pub fn Function.new(name: Str, arity: Arity = :exactly(1), inverse: Str? = none) -> Function {
+  Function { name, arity, inverse }
+}
 
 internal type Meaning = variable | constant | function(Function)
 
-pub type NameError = unwritable(Text) | declared_twice(Text)
+pub type NameError = unwritable(Text) | declared_twice(Text) | unknown_inverse(Text)
 
 pub NameError is Shown {
   fn text(self) -> Text {
     match self {
       :unwritable(name) => "\"{name}\" can't be typed as a name"
       :declared_twice(name) => "\"{name}\" is declared twice"
+      :unknown_inverse(name) => "the inverse \"{name}\" isn't a declared function"
     }
   }
 }
@@ -37,6 +41,12 @@ pub fn Names.new(variables: [Str] = [], constants: [Str] = [], functions: [Funct
   for name in variables { names.declare(name, :variable) }
   for name in constants { names.declare(name, :constant) }
   for function in functions { names.declare(function.name, :function(function)) }
+  for function in functions {
+    if function.inverse is some(inverse) and names.function(inverse) is none {
+      fail NameError.unknown_inverse(inverse)
+    }
+  }
+
   names
 }
 
@@ -49,6 +59,10 @@ fn Names.declare(edit self, name: Str, take meaning: Meaning) {
 }
 
 internal fn Names.meaning(self, name: Str) -> read Meaning? { @meanings.get(name) }
+
+internal fn Names.function(self, name: Str) -> Function? {
+  if @meaning(name) is some(:function(function)) { function } else { none }
+}
 
 // The size of each declared name that the text starts with.
 internal fn Names.prefix_sizes(self, text: Str) -> List<Int> {

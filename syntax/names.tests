@@ -17,3 +17,8 @@ test "names can come from a list that's made at run time" {
   typed: List<Text> = "s si sinh é".words().map(word => "{word}")
   expect Names(typed).prefix_sizes("sinhé") == [1, 2, 4]
 }
+
+test "an inverse has to be a declared function" {
+  expect Names(["g"], functions: [Function("f", inverse: "g")]) fails :unknown_inverse("g")
+  expect Names(functions: [Function("f", inverse: "g"), Function("g")]) succeeds
+}

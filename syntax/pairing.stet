@@ -17,6 +17,7 @@ pub fn pair(edit tokens: List<Token>, edit referee: Referee) {
   for at in 0..tokens.size {
     token = tokens[at]
     unmatched = Refusal { problem: :unmatched_bracket, span: token.span }
+    var value_start = at
     match token.kind {
       :bar => if at == 0 or tokens[at - 1].kind is not :bar {
         group.runs.push(run_at(tokens, at, is_after_value))
@@ -28,12 +29,13 @@ pub fn pair(edit tokens: List<Token>, edit referee: Referee) {
 
         pair_bars(edit tokens, group.runs, edit referee)
         group = enclosing.pop() else panic("a group that was opened is inside another")
+        value_start = opening
       }
       :comma => pair_bars(edit tokens, replace(edit group.runs, []), edit referee)
       else => {}
     }
 
-    is_after_value = token.kind.ends_value()
+    is_after_value = token.kind.ends_value() and not awaits_function_power(tokens[..value_start])
   }
 
   if group.opening is some(opening) {
@@ -41,6 +43,15 @@ pub fn pair(edit tokens: List<Token>, edit referee: Referee) {
   }
 
   pair_bars(edit tokens, group.runs, edit referee)
+}
+
+// No bar can close after the 2 of sin^2 or sin^-2, since the argument is still to come.
+fn awaits_function_power(before: [Token]) -> Bool {
+  has_sign = before.last()?.kind is some(:operator(:add | :subtract))
+  unsigned = if has_sign { before[..before.size - 1] } else { before }
+  unsigned.last_items(2) is [name, caret]
+    and name.kind is :function(_)
+    and caret.kind is :operator(:power)
 }
 
 fn run_at(tokens: [Token], first: Size, is_after_value: Bool) -> PlacedRun {

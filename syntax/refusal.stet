@@ -19,6 +19,7 @@ pub type Problem =
   | unmatched_bracket
   | unpaired_bar
   | wrong_argument_count(Text, Arity)
+  | no_inverse(Text)
   | too_deep
   | too_ambiguous(Size)
 
@@ -37,6 +38,7 @@ pub Refusal is Shown {
       :unpaired_bar => "the bars can't be paired with a value inside each pair"
       :wrong_argument_count(name, :exactly(count)) => "{name} takes {arguments(count)}"
       :wrong_argument_count(name, :at_least(count)) => "{name} takes at least {arguments(count)}"
+      :no_inverse(name) => "{name} has no known inverse, and its reciprocal is written 1/{name}(…)"
       :too_deep => "the formula is more than {max_height} levels deep"
       :too_ambiguous(limit) => "the formula has more ambiguities than the limit of {limit}"
     }

@@ -6,7 +6,7 @@ pub fn school_names() -> Names {
     constants: ["pi", "e", "°"],
     functions: [
       Function("sin"),
-      Function("cos"),
+      Function("cos", inverse: "acos"),
       Function("acos"),
       Function("cosh"),
       Function("ln"),

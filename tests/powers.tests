@@ -1,0 +1,18 @@
+import ./helpers { readings, refusal }
+
+test readings {
+  "sin^2x + cos^2(x)" => ["(((sin(x)) ^ 2) + ((cos(x)) ^ 2))"]
+  "sin^2 3x"          => ["((sin(3 * x)) ^ 2)", "(((sin(3)) ^ 2) * x)"]
+  "sin^(n+1)x"        => ["((sin(x)) ^ (n + 1))"]
+  "cos^-1 x"          => ["acos(x)"]
+  "cos^(-1)(x)"       => ["acos(x)"]
+  "cos^-2 x"          => ["((cos(x)) ^ (-2))"]
+  "|sin^2|x|-y|"      => ["|(((sin(|x|)) ^ 2) - y)|"]
+  "|sin^-(n)|x|-y|"   => ["|(((sin(|x|)) ^ (-n)) - y)|"]
+}
+
+test refusal {
+  "ln^-1 x"  => "«ln^-1» x: ln has no known inverse, and its reciprocal is written 1/ln(…)"
+  "sin^2"    => "sin^2«»: a value is missing"
+  "sin^|n|x" => "sin^«|»n|x: this symbol can't be used here"
+}
