@@ -74,7 +74,7 @@ fn Parser.extend(edit self, take left: Expr, divisor_takes_calls: Bool) -> Expr 
 // Every multiplication that isn't written is inserted here.
 fn Parser.implied_product(edit self, take left: Expr) -> Expr {
   previous = @tokens[@at - 1]
-  if previous.kind is :number(_) and @next() is :number(_) {
+  if previous.kind is :number(_) | :superscript(_) and @next() is :number(_) {
     fail Refusal { problem: :adjacent_numbers, span: previous.span.through(@span()) }
   }
 
@@ -116,7 +116,11 @@ fn Parser.raise(edit self, take base: Expr) -> Expr {
 
 // Brackets say where an exponent ends, as in x^(n-1)y, and so does a function, as in x^2 sin x.
 fn Parser.exponent(edit self) -> Expr {
-  if @next() is :open(_) { @factor() } else { @operand(:exponent, takes_calls: false) }
+  match @next() {
+    :superscript(_) => @atom()
+    :open(_) => @factor()
+    else => @operand(:exponent, takes_calls: false)
+  }
 }
 
 fn Parser.atom(edit self) -> Expr {
@@ -124,6 +128,7 @@ fn Parser.atom(edit self) -> Expr {
     :open(bracket) => return @enclosed(:close(bracket))
     :open_bar => return :absolute(@enclosed(:close_bar))
     :number(digits) => :number(digits)
+    :superscript(power) => power
     :variable(name) => :variable(name)
     :constant(name) => :constant(name)
     else => fail Refusal { problem: :missing_value, span: @span() }

@@ -1,7 +1,7 @@
 // Cuts a formula into numbers, declared names and symbols.
 
 import unicode
-import ./expr { Operator }
+import ./expr { Expr, Operator }
 import ./names as naming { Function, Names }
 import ./refusal { Refusal, Span }
 import ./splits
@@ -10,6 +10,7 @@ pub type Bracket = round | square | curly
 
 pub type Kind =
   | number(Text)
+  | superscript(Expr)  // This always follows a power operator that has the same span.
   | variable(Text)
   | constant(Text)
   | function(Function)
@@ -27,12 +28,13 @@ pub fn Kind.starts_value(self) -> Bool {
 }
 
 pub fn Kind.ends_value(self) -> Bool {
-  self is :number(_) | :variable(_) | :constant(_) | :close(_) | :close_bar
+  self is :number(_) | :variable(_) | :constant(_) | :close(_) | :close_bar | :superscript(_)
 }
 
 pub data Token { kind: Kind, span: Span }
 
 const numeric = ascii_set("0123456789.")
+const superscript_digits = "⁰¹²³⁴⁵⁶⁷⁸⁹".char_list()
 
 table symbol(c: Char) -> Kind? {
   '+'                      => :operator(:add)
@@ -82,6 +84,8 @@ fn Scanner.read_from(edit self, first: Char) {
     @read_number()
   } else if naming.starts_name(first) {
     @read_word()
+  } else if first == '⁻' or superscript_digit(first) is not none {
+    @read_superscript()
   } else if @rest().starts_with("**") {
     @emit(:operator(:power), 2)
   } else if symbol(first) is some(kind) {
@@ -101,6 +105,23 @@ fn Scanner.read_number(edit self) {
   leading_zero = if whole.is_empty() { "0" } else { "" }
   @emit(:number(leading_zero + @rest()[..size]), size)
 }
+
+fn Scanner.read_superscript(edit self) {
+  sign_size = if @rest().starts_with("⁻") { "⁻".size } else { 0 }
+  (raised, _) =
+    unicode.split_prefix_where(@rest()[sign_size..], c => superscript_digit(c) is not none)
+  size = sign_size + raised.size
+  if raised.is_empty() {
+    fail Refusal { problem: :misplaced_symbol, span: @span(size) }
+  }
+
+  digits = raised.char_list().filter_map(superscript_digit).map(digit => "{digit}").join("")
+  power: Expr = if sign_size > 0 { :negate(:number(digits)) } else { :number(digits) }
+  @tokens.push(Token { kind: :operator(:power), span: @span(size) })
+  @emit(:superscript(power), size)
+}
+
+fn superscript_digit(c: Char) -> Int? { superscript_digits.find(c) }
 
 // A word is a run of names and numbers with nothing between them, such as "xsin2y".
 fn Scanner.read_word(edit self) {
