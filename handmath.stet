@@ -23,6 +23,7 @@ pub type Reach = settling.Reach
 pub type Boundary = settling.Boundary
 pub type CallPower = settling.CallPower
 pub type Bars = settling.Bars
+pub type Overlap = settling.Overlap
 
 pub type Expr = expr.Expr
 pub type Operator = expr.Operator
@@ -59,8 +60,7 @@ pub fn parse(
 
   var warnings = List<Warning>()
   for index, ambiguity in referee.asked {
-    var dissenter = Referee(conventions, overruled: index)
-    other_tree = read_tree(formula, names, edit dissenter)
+    other_tree = other_reading(formula, names, Referee(conventions, overruled: index)) else continue
     warnings.push(Warning {
       question: ambiguity.question,
       span: ambiguity.span,
@@ -73,8 +73,17 @@ pub fn parse(
   Reading { echo: tree.echo(), tree, warnings }
 }
 
+// This is none if the other answer leaves no formula, as when "acosh" would end in a function.
+fn other_reading(formula: Str, names: Names, take referee: Referee) -> Expr? {
+  read_tree(formula, names, edit referee) catch e {
+    // A reading that's only too tall does exist, and dropping its warning would hide that.
+    if e.problem is :too_deep { fail e }
+    return none
+  }
+}
+
 fn read_tree(formula: Str, names: Names, edit referee: Referee) -> Expr {
-  var tokens = scan(formula, names)
+  var tokens = scan(formula, names, edit referee)
   pairing.pair(edit tokens, edit referee)
   grammar.group(tokens, names, edit referee)
 }

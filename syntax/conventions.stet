@@ -10,15 +10,17 @@ pub type Boundary = stops | continues
 
 pub type CallPower = of_result | of_argument
 pub type Bars = side_by_side | nested
+pub type Overlap = longest_first | longest_last
 
 pub data Conventions {
-  divisor: Reach = :whole_product,          // 1/2x is (1/2)x or 1/(2x).
-  exponent: Reach = :first_factor,          // e^2x is (e^2)x or e^(2x).
-  argument: Reach = :whole_product,         // sin 3x is (sin 3)x or sin(3x).
-  argument_at_operator: Boundary = :stops,  // sin x/2 is (sin x)/2 or sin(x/2), and so with *.
-  argument_at_function: Boundary = :stops,  // ln x sin y is (ln x)(sin y) or ln(x sin y).
-  call_power: CallPower = :of_result,       // ln(x)^2 is (ln x)^2 or ln(x^2).
-  bars: Bars = :side_by_side,               // |a|b|c| is (|a|)b(|c|) or |a(|b|)c|.
+  divisor: Reach = :whole_product,              // 1/2x is (1/2)x or 1/(2x).
+  exponent: Reach = :first_factor,              // e^2x is (e^2)x or e^(2x).
+  argument: Reach = :whole_product,             // sin 3x is (sin 3)x or sin(3x).
+  argument_at_operator: Boundary = :stops,      // sin x/2 is (sin x)/2 or sin(x/2), and so with *.
+  argument_at_function: Boundary = :stops,      // ln x sin y is (ln x)(sin y) or ln(x sin y).
+  call_power: CallPower = :of_result,           // ln(x)^2 is (ln x)^2 or ln(x^2).
+  bars: Bars = :side_by_side,                   // |a|b|c| is (|a|)b(|c|) or |a(|b|)c|.
+  overlapping_names: Overlap = :longest_first,  // acosh x is acos(hx) or a cosh(x).
 }
 
 // Each question is settled by the field of Conventions that has its name.
@@ -30,6 +32,7 @@ pub table Question     | topic: Str {
   argument_at_function | "whether one function's argument includes the next function"
   call_power           | "whether the power is of the function's result or of its argument"
   bars                 | "how the bars pair up"
+  overlapping_names    | "how these letters split into names"
 }
 
 fn Conventions.says_yes(self, question: Question) -> Bool {
@@ -41,6 +44,7 @@ fn Conventions.says_yes(self, question: Question) -> Bool {
     :argument_at_function => @argument_at_function == :continues
     :call_power => @call_power == :of_argument
     :bars => @bars == :nested
+    :overlapping_names => @overlapping_names == :longest_last
   }
 }
 

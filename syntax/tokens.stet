@@ -1,6 +1,7 @@
 // Cuts a formula into numbers, declared names and symbols.
 
 import unicode
+import ./conventions { Referee }
 import ./expr { Expr, Operator }
 import ./names as naming { Function, Names }
 import ./refusal { Refusal, Span }
@@ -54,9 +55,9 @@ table symbol(c: Char) -> Kind? {
 }
 
 // The last token is always `:end`.
-pub fn scan(formula: Str, names: Names) -> List<Token> {
+pub fn scan(formula: Str, names: Names, edit referee: Referee) -> List<Token> {
   var scanner = Scanner { formula, names, at: 0, tokens: [] }
-  while scanner.next_char() is some(c) { scanner.read_from(c) }
+  while scanner.next_char() is some(c) { scanner.read_from(c, edit referee) }
   scanner.emit(:end, 0)
   take scanner.tokens
 }
@@ -77,13 +78,13 @@ fn Scanner.emit(edit self, take kind: Kind, size: Int) {
   @at += size
 }
 
-fn Scanner.read_from(edit self, first: Char) {
+fn Scanner.read_from(edit self, first: Char, edit referee: Referee) {
   if first.is_space() {
     @at += first.utf8_size()
   } else if first is '0'..='9' | '.' {
     @read_number()
   } else if naming.starts_name(first) {
-    @read_word()
+    @read_word(edit referee)
   } else if first == '⁻' or superscript_digit(first) is not none {
     @read_superscript()
   } else if @rest().starts_with("**") {
@@ -124,14 +125,24 @@ fn Scanner.read_superscript(edit self) {
 fn superscript_digit(c: Char) -> Int? { superscript_digits.find(c) }
 
 // A word is a run of names and numbers with nothing between them, such as "xsin2y".
-fn Scanner.read_word(edit self) {
+fn Scanner.read_word(edit self, edit referee: Referee) {
   word = leading_word(@formula[@at..])
-  cuts = splits.longest_first(piece_ends(word, @names))
+  cuts = choose_split(piece_ends(word, @names), @span(word.size), edit referee)
     else fail Refusal { problem: :unknown_name(word), span: @span(word.size) }
 
   for index in 1..cuts.size {
     piece = word[cuts[index - 1]..cuts[index]]
     if name_kind(piece, @names) is some(kind) { @emit(kind, piece.size) } else { @read_number() }
+  }
+}
+
+fn choose_split(ends: [List<Int>], span: Span, edit referee: Referee) -> List<Int>? {
+  from_left = try splits.longest_first(ends)
+  from_right = splits.longest_last(ends) else panic("a word that splits does so from either end")
+  if from_left != from_right and referee.ask(:overlapping_names, span) {
+    from_right
+  } else {
+    from_left
   }
 }
 

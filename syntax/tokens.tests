@@ -1,6 +1,13 @@
+import ./conventions { Conventions }
+
 fn scanned(formula: Str) -> List<Token> {
+  var referee = Referee(Conventions {})
   functions = ["sin", "sinh", "log", "log10"].map(name => Function(name))
-  scan(formula, Names(["x", "y", "x1", "h", "i", "n", "p", "s", "θ"], ["pi"], functions))
+  scan(
+    formula,
+    Names(["x", "y", "x1", "h", "i", "n", "p", "s", "θ"], ["pi"], functions),
+    edit referee,
+  )
 }
 
 fn spaced(formula: Str) -> Text {
