@@ -24,6 +24,8 @@ pub type Boundary = settling.Boundary
 pub type CallPower = settling.CallPower
 pub type Bars = settling.Bars
 pub type Overlap = settling.Overlap
+pub type TrailingNumber = settling.TrailingNumber
+pub type ENotation = settling.ENotation
 
 pub type Expr = expr.Expr
 pub type Operator = expr.Operator

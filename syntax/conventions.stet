@@ -11,6 +11,8 @@ pub type Boundary = stops | continues
 pub type CallPower = of_result | of_argument
 pub type Bars = side_by_side | nested
 pub type Overlap = longest_first | longest_last
+pub type TrailingNumber = factor | exponent
+pub type ENotation = declared_name | power_of_ten
 
 pub data Conventions {
   divisor: Reach = :whole_product,              // 1/2x is (1/2)x or 1/(2x).
@@ -21,6 +23,8 @@ pub data Conventions {
   call_power: CallPower = :of_result,           // ln(x)^2 is (ln x)^2 or ln(x^2).
   bars: Bars = :side_by_side,                   // |a|b|c| is (|a|)b(|c|) or |a(|b|)c|.
   overlapping_names: Overlap = :longest_first,  // acosh x is acos(hx) or a cosh(x).
+  trailing_number: TrailingNumber = :factor,    // x2 is x*2 or x^2.
+  e_notation: ENotation = :declared_name,       // If e is declared, 2e-3 is 2*e - 3 or 2*10^-3.
 }
 
 // Each question is settled by the field of Conventions that has its name.
@@ -33,6 +37,8 @@ pub table Question     | topic: Str {
   call_power           | "whether the power is of the function's result or of its argument"
   bars                 | "how the bars pair up"
   overlapping_names    | "how these letters split into names"
+  trailing_number      | "whether this number is a factor or an exponent"
+  e_notation           | "whether this letter stands for a power of ten"
 }
 
 fn Conventions.says_yes(self, question: Question) -> Bool {
@@ -45,6 +51,8 @@ fn Conventions.says_yes(self, question: Question) -> Bool {
     :call_power => @call_power == :of_argument
     :bars => @bars == :nested
     :overlapping_names => @overlapping_names == :longest_last
+    :trailing_number => @trailing_number == :exponent
+    :e_notation => @e_notation == :power_of_ten
   }
 }
 

@@ -105,13 +105,37 @@ fn Parser.factor(edit self) -> Expr {
   if @eat(:operator(:subtract)) { return :negate(@factor()) }
   if @next() is :function(function) { return @call(function) }
 
-  base = @atom()
+  base = @scale(@atom())
   @raise(base)
+}
+
+// Applies the power of ten that comes next, if there is one, as in 2e-3.
+fn Parser.scale(edit self, take number: Expr) -> Expr {
+  if not @eat(:times_ten_to) { return number }
+  :binary(:multiply, number, :binary(:power, :number("10"), @signed_atom()))
 }
 
 // Applies the exponent that comes next, if there is one.
 fn Parser.raise(edit self, take base: Expr) -> Expr {
-  if @eat(:operator(:power)) { :binary(:power, base, @exponent()) } else { base }
+  if @eat(:operator(:power)) { return :binary(:power, base, @exponent()) }
+  if @has_trailing_number() and @ask(:trailing_number) { return :binary(:power, base, @factor()) }
+  base
+}
+
+// x2 and (x+1)2 are often what's left of a square after it's been pasted.
+fn Parser.has_trailing_number(self) -> Bool {
+  previous = @tokens[@at - 1]
+  @next() is :number(_)
+    and previous.span.end == @span().start
+    and previous.kind is :variable(_) | :constant(_) | :close(_) | :close_bar
+}
+
+fn Parser.signed_atom(edit self) -> Expr {
+  sign = @eat_sign()
+
+  // In sin^|n|x, the bars were paired without knowing that an argument has to follow them.
+  if @next() is :open_bar { fail Refusal { problem: :misplaced_symbol, span: @span() } }
+  if sign == :subtract { :negate(@atom()) } else { @atom() }
 }
 
 // Brackets say where an exponent ends, as in x^(n-1)y, and so does a function, as in x^2 sin x.
@@ -158,7 +182,8 @@ fn Parser.call(edit self, function: Function) -> Expr {
   @at += 1
   if not @eat(:operator(:power)) { return @applied(function, name_span) }
 
-  power = @function_power()
+  // The power in sin^2x is one value, since what follows it is the argument.
+  power = @signed_atom()
   if power is not :negate(:number("1")) {
     return :binary(:power, @applied(function, name_span), power)
   }
@@ -167,15 +192,6 @@ fn Parser.call(edit self, function: Function) -> Expr {
   span = name_span.through(@tokens[@at - 1].span)
   inverse = function.inverse else fail Refusal { problem: :no_inverse(function.name), span }
   @applied(@names.function(inverse) else panic("Names.new checks each inverse"), span)
-}
-
-// The power in sin^2x is one value, since what follows it is the argument.
-fn Parser.function_power(edit self) -> Expr {
-  sign = @eat_sign()
-
-  // Bars were paired before anyone could know that an argument has to follow these.
-  if @next() is :open_bar { fail Refusal { problem: :misplaced_symbol, span: @span() } }
-  if sign == :subtract { :negate(@atom()) } else { @atom() }
 }
 
 fn Parser.applied(edit self, function: Function, name_span: Span) -> Expr {

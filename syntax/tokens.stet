@@ -18,6 +18,7 @@ pub type Kind =
   | operator(Operator)
   | open(Bracket)
   | close(Bracket)
+  | times_ten_to  // This is the e of 2e-3.
   | comma
   | bar
   | open_bar
@@ -127,13 +128,42 @@ fn superscript_digit(c: Char) -> Int? { superscript_digits.find(c) }
 // A word is a run of names and numbers with nothing between them, such as "xsin2y".
 fn Scanner.read_word(edit self, edit referee: Referee) {
   word = leading_word(@formula[@at..])
-  cuts = choose_split(piece_ends(word, @names), @span(word.size), edit referee)
-    else fail Refusal { problem: :unknown_name(word), span: @span(word.size) }
-
-  for index in 1..cuts.size {
-    piece = word[cuts[index - 1]..cuts[index]]
-    if name_kind(piece, @names) is some(kind) { @emit(kind, piece.size) } else { @read_number() }
+  var ends = piece_ends(word, @names)
+  for start in 0..word.size {
+    if is_e_notation(@formula, @at + start) { ends[start].push(start + 1) }
   }
+
+  cuts = choose_split(ends, @span(word.size), edit referee)
+    else fail Refusal { problem: :unknown_name(word), span: @span(word.size) }
+  for index in 1..cuts.size {
+    @read_piece(word[cuts[index - 1]..cuts[index]], edit referee)
+  }
+}
+
+fn Scanner.read_piece(edit self, piece: Str, edit referee: Referee) {
+  if numeric.has(piece[0]) { return @read_number() }
+
+  span = @span(piece.size)
+  declared = name_kind(piece, @names)
+  may_scale =
+    piece.size == 1 and is_e_notation(@formula, @at) and @tokens.last()?.kind is some(:number(_))
+  if may_scale and (declared is none or referee.ask(:e_notation, span)) {
+    return @emit(:times_ten_to, piece.size)
+  }
+
+  kind = declared else fail Refusal { problem: :unknown_name(piece), span }
+  @emit(kind, piece.size)
+}
+
+// Says whether there's an e at this position, between a digit and a whole number.
+fn is_e_notation(formula: Str, at: Int) -> Bool {
+  if not (at > 0 and formula[at - 1].is_digit() and formula[at] is 'e' | 'E') { return false }
+
+  var past_first = formula[at + 1..]
+  has_sign = past_first.next_char() is some(c) and symbol(c) is some(:operator(:add | :subtract))
+  unsigned = if has_sign { past_first } else { formula[at + 1..] }
+  power = unsigned[..unsigned.skip(0, numeric)]
+  not power.is_empty() and not power.has('.')
 }
 
 fn choose_split(ends: [List<Int>], span: Span, edit referee: Referee) -> List<Int>? {
