@@ -62,7 +62,10 @@ pub fn parse(
 
   var warnings = List<Warning>()
   for index, ambiguity in referee.asked {
-    other_tree = other_reading(formula, names, Referee(conventions, overruled: index)) else continue
+    // One word's other split may only make sense along with another's, as in acosh^acosh2.
+    other_tree = other_reading(formula, names, Referee(conventions, :position(index)))
+      else other_reading(formula, names, Referee(conventions, :kind(ambiguity.question)))
+      else continue
     warnings.push(Warning {
       question: ambiguity.question,
       span: ambiguity.span,

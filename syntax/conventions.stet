@@ -58,19 +58,25 @@ fn Conventions.says_yes(self, question: Question) -> Bool {
 
 pub data Ambiguity { question: Question, span: Span }
 
+// Which questions get the opposite answer: the one at a position in `asked`, or all of one kind.
+pub type Overruled = nothing | position(Int) | kind(Question)
+
 // The parser can only learn a convention by asking a referee, which records the question. So no
 // grouping can depend on a convention unnoticed.
-pub type Referee { conventions: Conventions, overruled: Int?, pub readonly asked: List<Ambiguity> }
+pub type Referee {
+  conventions: Conventions,
+  overruled: Overruled,
+  pub readonly asked: List<Ambiguity>,
+}
 
-// `overruled` is the position in `asked` of a question that's to get the opposite answer.
-pub fn Referee.new(conventions: Conventions, overruled: Int? = none) -> Referee {
+pub fn Referee.new(conventions: Conventions, overruled: Overruled = :nothing) -> Referee {
   Referee { conventions, overruled, asked: [] }
 }
 
 pub fn Referee.ask(edit self, question: Question, span: Span) -> Bool {
   claim @asked == old @asked + [Ambiguity { question, span }]
 
-  is_overruled = @overruled == @asked.size
+  is_overruled = @overruled == :position(@asked.size) or @overruled == :kind(question)
   @asked.push(Ambiguity { question, span })
   @conventions.says_yes(question) != is_overruled
 }

@@ -17,6 +17,11 @@ test readings {
   "x/1.5E+3" => ["(x / (1.5 * (10 ^ 3)))"]
 }
 
+test "two words that can only split the other way together each get a warning" {
+  expect readings("acosh^acosh2")[..3]
+    == ["acos(h ^ acos(h * 2))", "(a * ((cosh(cosh(2))) ^ a))", "(acos(h ^ a) * cosh(2))"]
+}
+
 test refusal {
   "x1E3"  => `x1«E»3: "E" isn't a known name, or a product of known names`
   "1E2E3" => "1E2«E»3: this symbol can't be used here"

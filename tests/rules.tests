@@ -1,0 +1,184 @@
+// Tries the rules in NOTES.md on many formulas, knowing nothing of how the parser works.
+
+import handmath { Conventions, Expr, Names, Question, Reading }
+import random
+import ./helpers { school_names }
+
+const convention_count = 1 << Question.all.size
+
+// Each bit of a choice answers one question.
+type Choice = Int where 0 <= it < convention_count
+
+fn is_set(choice: Int, question: Question) -> Bool { ((choice >> Int(question)) & 1) == 1 }
+
+fn conventions(choice: Choice) -> Conventions {
+  Conventions {
+    divisor: if is_set(choice, :divisor) { :whole_product } else { :first_factor },
+    exponent: if is_set(choice, :exponent) { :whole_product } else { :first_factor },
+    argument: if is_set(choice, :argument) { :whole_product } else { :first_factor },
+    argument_at_operator: if is_set(choice, :argument_at_operator) { :continues } else { :stops },
+    argument_at_function: if is_set(choice, :argument_at_function) { :continues } else { :stops },
+    call_power: if is_set(choice, :call_power) { :of_argument } else { :of_result },
+    bars: if is_set(choice, :bars) { :nested } else { :side_by_side },
+    overlapping_names: if is_set(choice, :overlapping_names) {
+      :longest_last
+    } else {
+      :longest_first
+    },
+    trailing_number: if is_set(choice, :trailing_number) { :exponent } else { :factor },
+    e_notation: if is_set(choice, :e_notation) { :power_of_ten } else { :declared_name },
+  }
+}
+
+fn accepted(formula: Str, names: Names, choice: Choice) -> Reading? {
+  handmath.parse(formula, names, conventions(choice)) catch e {
+    expect formula.slice(e.span.start, e.span.end) is not none
+    return none
+  }
+}
+
+fn check_echo(echo: Str, tree: Expr, names: Names, choice: Choice) {
+  expect accepted(echo, names, choice) == Reading { tree, echo, warnings: [] }
+}
+
+fn check_rules(formula: Str, names: Names, choice: Choice, rival_choice: Choice) {
+  reading = accepted(formula, names, choice) else return
+  check_echo(reading.echo, reading.tree, names, rival_choice)
+  for warning in reading.warnings {
+    expect (formula, warning.other_tree) != (formula, reading.tree)
+    expect not formula[warning.span.start..warning.span.end].is_empty()
+    check_echo(warning.other_echo, warning.other_tree, names, rival_choice)
+  }
+
+  // A rival who reads it differently has to disagree on a question that was warned about.
+  for changed in Question.all.map(question => 1 << Int(question)) + [choice ^ rival_choice] {
+    rival = accepted(formula, names, choice ^ changed) else continue
+    relevant = reading.warnings.filter(warning => is_set(changed, warning.question))
+    if rival.tree != reading.tree { expect (formula, relevant.is_empty()) == (formula, false) }
+
+    // If they disagree in just one place, that warning shows the rival's reading.
+    if relevant is [only]
+        and rival.warnings.count(warning => is_set(changed, warning.question)) == 1 {
+      expect (formula, only.other_echo) == (formula, rival.echo)
+    }
+  }
+}
+
+fn pick(edit rng: random.Rng, choices: [Str]) -> Text { choices[rng.below(choices.size)] }
+
+fn random_tree(edit rng: random.Rng, levels: Int) -> Expr {
+  match rng.below(if levels == 0 { 3 } else { 12 }) {
+    0 => :number(pick(edit rng, ["1", "2", "0.50", "007"]))
+    1 => :variable(pick(edit rng, ["a", "h", "x", "x1"]))
+    2 => :constant(pick(edit rng, ["pi", "e", "°"]))
+    3 => :negate(random_tree(edit rng, levels - 1))
+    4 | 5 => :absolute(random_tree(edit rng, levels - 1))
+    6 | 7 => :call(pick(edit rng, ["acos", "cosh", "√"]), [random_tree(edit rng, levels - 1)])
+    8 => :call(
+      pick(edit rng, ["max", "atan2"]),
+      List.filled_by(2, _ => random_tree(edit rng, levels - 1)),
+    )
+    else => {
+      operator = handmath.Operator.all[rng.below(handmath.Operator.all.size)]
+      :binary(operator, random_tree(edit rng, levels - 1), random_tree(edit rng, levels - 1))
+    }
+  }
+}
+
+// Fills in the blanks of a random template, so that most results can be parsed.
+fn random_formula(edit rng: random.Rng, values: [Str], templates: [Str], levels: Int) -> Text {
+  if levels == 0 or rng.below(6) == 0 { return pick(edit rng, values) }
+
+  var formula = ""
+  for c in pick(edit rng, templates).chars {
+    formula += if c == '_' {
+      random_formula(edit rng, values, templates, levels - 1)
+    } else {
+      "{c}"
+    }
+  }
+
+  formula
+}
+
+test "any tree's echo parses to that tree under every convention" (seed: Int) {
+  set_time_limit(120s)
+  var rng = random.new(seed)
+  names = school_names()
+  tree = random_tree(edit rng, 4)
+  for choice in 0..convention_count { check_echo(tree.echo(), tree, names, choice) }
+}
+
+test "the rules hold for informal formulas" (seed: Int) {
+  set_time_limit(120s)
+  var rng = random.new(seed)
+  names = school_names()
+  values = ["2", "1", ".5", "x", "a", "h", "e", "pi", "2e-3", "1E2"]
+  templates = [
+    "__", "_ _", "___", "_+_", "_-_", "_*_", "_/_", "_^_", "-_", "_²", "(_)", "|_|", "|_|_|_|",
+    "sin_", "cos _", "ln(_)", "sin^2 _", "cos^-1 _", "acosh_", "max(_,_)",
+  ]
+  for _ in 0..50 {
+    formula = random_formula(edit rng, values, templates, 3)
+    check_rules(formula, names, rng.below(convention_count), rng.below(convention_count))
+  }
+}
+
+test "the rules hold for every string of up to five pieces" {
+  set_time_limit(120s)
+  names = school_names()
+  pieces = ["2", "e", "acosh", "sin", " ", "-", "/", "^", "²", "|", "(", ")"]
+  var formulas: List<Text> = [""]
+  for _ in 0..5 {
+    formulas = formulas.flat_map(formula => pieces.map(piece => formula + piece))
+    for formula in formulas {
+      check_rules(formula, names, 0, convention_count - 1)
+      check_rules(formula, names, convention_count - 1, 0)
+    }
+  }
+}
+
+fn without_grouping(text: Str) -> Text { text.split_in(ascii_set("()* ")).join("") }
+
+test "a sound formula is accepted, and nothing is dropped or moved" (seed: Int, choice: Choice) {
+  var rng = random.new(seed)
+  names = school_names()
+  templates = ["_ _", "_+_", "_-_", "_*_", "_/_", "_^_", "-_", "(_)", "|_|", "sin_", "max(_,_)"]
+  for _ in 0..20 {
+    formula = random_formula(edit rng, ["2x", "y", "pi", "bc", "(3)"], templates, 5)
+    reading = handmath.parse(formula, names, conventions(choice))
+
+    // Where x2 is a square, the echo also gains a caret.
+    two = if is_set(choice, :trailing_number) { "^2" } else { "2" }
+    expect without_grouping(reading.echo).replace(two, "2")
+      == without_grouping(formula).replace(two, "2")
+  }
+}
+
+test "adjacent numbers are refused wherever they stand, under every convention" {
+  set_time_limit(120s)
+  names = school_names()
+  before = each("", "-", "x", "1/", "1/x", "x^", "sin", "sin x/", "|", "1e", "1E-")
+  formula = before + each("2 3", "2\t.5", "2²3") + if before == "|" { "|" } else { "" }
+  for choice in 0..convention_count {
+    expect handmath.parse(formula, names, conventions(choice)) fails handmath.Refusal {
+      problem: :adjacent_numbers,
+      ..,
+    }
+  }
+}
+
+test "names written together never spell a longer declared name" (seed: Int, choice: Choice) {
+  var rng = random.new(seed)
+  declared =
+    Set.of(List.filled_by(6, _ => random_formula(edit rng, ["a", "θ"], ["_", "__"], 2))).keys()
+  word = List.filled_by(1 + rng.below(5), _ => pick(edit rng, declared)).join("")
+  reading = handmath.parse(word, Names(declared), conventions(choice))
+  for echo in [reading.echo] + reading.warnings.map(warning => warning.other_echo) {
+    factors = echo.split('*').map(without_grouping)
+    expect factors.join("") == word and factors.all(factor => declared.has(factor))
+    for start in 0..factors.size {
+      for end in start + 2..=factors.size { expect not declared.has(factors[start..end].join("")) }
+    }
+  }
+}
