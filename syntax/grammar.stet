@@ -44,6 +44,7 @@ fn Parser.close(edit self, closing: Kind) {
   if not @eat(closing) { fail Refusal { problem: :misplaced_symbol, span: @span() } }
 }
 
+// allow(deep-input): `factor` limits the depth, and a test takes the longest chains to that limit.
 fn Parser.sum(edit self) -> Expr {
   var tree = @term()
   while @eat_sign() is some(operator) { tree = :binary(operator, tree, @term()) }

@@ -39,7 +39,7 @@ pub Refusal is Shown {
       :wrong_argument_count(name, :exactly(count)) => "{name} takes {arguments(count)}"
       :wrong_argument_count(name, :at_least(count)) => "{name} takes at least {arguments(count)}"
       :no_inverse(name) => "{name} has no known inverse, and its reciprocal is written 1/{name}(…)"
-      :too_deep => "the formula is more than {max_height} levels deep"
+      :too_deep => "the formula chains or nests more than {max_height} levels of operations"
       :too_ambiguous(limit) => "the formula has more ambiguities than the limit of {limit}"
     }
   }

@@ -44,3 +44,20 @@ test "the tallest tree's echo can be read, and a taller tree is refused" {
     ..,
   }
 }
+
+test "deep nesting of any kind is refused before the stack runs out" {
+  conventions = handmath.Conventions { exponent: :whole_product, argument_at_operator: :continues }
+  (before, after) =
+    each(("(", ")"), ("|", "|"), ("sin x/2(", ")"), ("ln(x)^2sin^(1/2max(x,", "))x"))
+  formula = before.repeat(5000) + "x" + after.repeat(5000)
+  expect handmath.parse(formula, school_names(), conventions) fails Refusal {
+    problem: :too_deep,
+    ..,
+  }
+}
+
+test "a warning isn't dropped because its reading is too tall" {
+  expect echo("e²x²" + "+x".repeat(197)) succeeds
+  expect refusal("e^2x²" + "+x".repeat(197))
+    .ends_with("chains or nests more than 200 levels of operations")
+}
