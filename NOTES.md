@@ -3,6 +3,8 @@
 ## Open questions
 - Is an equation such as `y = 2x` a formula? The spec speaks only of expressions, so `=` and `<` are refused, and a caller parses each side.
 - May adjacent numbers be multiplied with a warning? They're refused instead, since `2 1/2` and `1 000` aren't products at all. `2(3)` is a product, because its brackets say so.
+- Does a declared name win even if it would cut a number in two? It doesn't: with `log` and `log10` declared, `log100` is the log of 100, and `log10x` is the log10 of x.
+- Should `-x^2`, `a^b^c` and `a/b/c` be conventions? Paper agrees on them though some calculators don't, so they're fixed and get no warning.
 
 ## Rules that must always hold
 1. A name that I declared is never read as several shorter names.
@@ -11,3 +13,20 @@
 4. The echo parses to the same tree under every convention, with no warnings.
 5. Bars that can be paired are paired, and nothing that I typed is dropped or reordered.
 6. Whatever is typed, I get a reading or a refusal that says where the trouble is, and never a crash.
+
+## Other rules
+- Names are matched exactly, with no folding of case or accents. A space always ends a name.
+- Spaces don't group, so `1/2 x` reads as `1/2x` does. But `x 2` and `2e - 3` have only their plain meanings.
+- A long name gives way if it would leave letters that aren't names. With `a`, `ab` and `bc`, `abc` is `a * bc`.
+- A word's split is chosen before the grammar is. If the chosen split makes no formula, the formula is refused, and if the other makes none, there's no warning.
+- A variable before a bracket is a factor, and never a call.
+- A minus sign belongs to the first factor, so `-2x` is `(-2) * x`. A leading plus sign is dropped.
+- An exponent ends at a written operator or a function, and one that's bracketed or raised takes no more factors.
+- Inside a bare argument, a divisor ends at the next function.
+- Bars aren't a function's brackets, so `ln|x|y` has a bare argument. They pair only within one pair of brackets and one argument.
+- A bar between a value and a plus sign closes, unless the bars couldn't then be paired. So `|x|+2|y|` has no warning, and `|x|-2|y|` has one.
+- A power on a function's name is one number, name or bracketed formula, with an optional sign. Only `-1`, spelled so, means the inverse.
+- If `e` or `E` isn't declared, `2e-3` or `2E-3` is a power of ten, with no warning. Its tree is `2 * 10^-3`.
+- `.5` becomes `0.5`, and `5.` is refused. A comma only separates arguments.
+- Warnings are in the order of their places in the formula.
+- A formula is refused as too deep if the other reading in one of its warnings would be.

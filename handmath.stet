@@ -10,11 +10,10 @@ import ./syntax/pairing
 import ./syntax/refusal
 import ./syntax/tokens { scan }
 
-pub type ArgumentCount = naming.ArgumentCount
-
 pub type Names = naming.Names
 pub type Function = naming.Function
 pub type Arity = naming.Arity
+pub type ArgumentCount = naming.ArgumentCount
 pub type NameError = naming.NameError
 
 pub type Conventions = settling.Conventions
