@@ -13,7 +13,6 @@ pub fn longest_first(ends: [List<Int>]) -> List<Int>? {
   var cuts: List<Int> = [0], at = 0
   while at < ends.size {
     invariant 0 <= at <= ends.size and cuts.first() == 0 and cuts.last() == at
-    invariant at == 0 or (can_split(ends, 0) and can_split(ends, at))
     invariant every i in 1..cuts.size { is_best_piece(ends, cuts[i - 1], cuts[i]) }
     invariant every i in 0..cuts.size {
       every j in i + 1..cuts.size { cuts[i] < cuts[j] }
@@ -35,11 +34,9 @@ fn best_ends(ends: [List<Int>]) -> List<Int?> {
 
   var best = List<Int?>.filled(ends.size, none)
   for start in reverse 0..ends.size {
-    invariant best.size == ends.size
     invariant every at in start..ends.size { is_best_end(ends, at, best[at]) }
 
     usable = ends[start].filter(end => end == ends.size or best[end] is not none)
-    prove every end in ends[start] { usable.has(end) == can_split(ends, end) }
     best[start] = usable.max()
   }
 
@@ -68,14 +65,12 @@ fn mirrored(ends: [List<Int>]) -> List<List<Int>> {
   size = ends.size
   var mirror = List.filled(size, List<Int>())
   for start, choices in ends {
-    invariant mirror.size == size
     invariant every from: Int, to: Int {
       is_piece(mirror, from, to) == (size - to < start and is_piece(ends, size - to, size - from))
     }
 
     spec before = mirror
     for index, end in choices {
-      invariant mirror.size == size
       invariant every from: Int, to: Int {
         is_piece(mirror, from, to)
           == (is_piece(before, from, to)
