@@ -1,34 +1,9 @@
 // Tries the rules in NOTES.md on many formulas, knowing nothing of how the parser works.
 
-import handmath { Conventions, Expr, Names, Question, Reading }
+import handmath { Expr, Names, Question, Reading }
 import random
+import ./choices { Choice, convention_count, conventions, is_set }
 import ./helpers { school_names }
-
-const convention_count = 1 << Question.all.size
-
-// Each bit of a choice answers one question.
-type Choice = Int where 0 <= it < convention_count
-
-fn is_set(choice: Int, question: Question) -> Bool { ((choice >> Int(question)) & 1) == 1 }
-
-fn conventions(choice: Choice) -> Conventions {
-  Conventions {
-    divisor: if is_set(choice, :divisor) { :whole_product } else { :first_factor },
-    exponent: if is_set(choice, :exponent) { :whole_product } else { :first_factor },
-    argument: if is_set(choice, :argument) { :whole_product } else { :first_factor },
-    argument_at_operator: if is_set(choice, :argument_at_operator) { :continues } else { :stops },
-    argument_at_function: if is_set(choice, :argument_at_function) { :continues } else { :stops },
-    call_power: if is_set(choice, :call_power) { :of_argument } else { :of_result },
-    bars: if is_set(choice, :bars) { :nested } else { :side_by_side },
-    overlapping_names: if is_set(choice, :overlapping_names) {
-      :longest_last
-    } else {
-      :longest_first
-    },
-    trailing_number: if is_set(choice, :trailing_number) { :exponent } else { :factor },
-    e_notation: if is_set(choice, :e_notation) { :power_of_ten } else { :declared_name },
-  }
-}
 
 fn accepted(formula: Str, names: Names, choice: Choice) -> Reading? {
   handmath.parse(formula, names, conventions(choice)) catch e {
@@ -64,7 +39,7 @@ fn check_rules(formula: Str, names: Names, choice: Choice, rival_choice: Choice)
   }
 }
 
-fn pick(edit rng: random.Rng, choices: [Str]) -> Text { choices[rng.below(choices.size)] }
+fn pick(edit rng: random.Rng, options: [Str]) -> Text { options[rng.below(options.size)] }
 
 fn random_tree(edit rng: random.Rng, levels: Int) -> Expr {
   match rng.below(if levels == 0 { 3 } else { 12 }) {
