@@ -5,6 +5,7 @@ test readings {
   "|a|b|c|"         => ["((|a| * b) * |c|)", "|((a * |b|) * c)|"]
   "|a|-b|c|"        => ["(|a| - (b * |c|))", "|((a * |(-b)|) * c)|"]
   "|a|+b|c|"        => ["(|a| + (b * |c|))"]
+  "||x|-1|+2|y|"    => ["(|(|x| - 1)| + (2 * |y|))", "|(|((x * |(-1)|) + 2)| * y)|"]
   "2|+3|"           => ["(2 * |3|)"]
   "|a||b|"          => ["(|a| * |b|)"]
   "||a|-|b||"       => ["|(|a| - |b|)|"]
