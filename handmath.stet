@@ -53,6 +53,11 @@ pub fn parse(
   conventions: Conventions = Conventions {},
   max_ambiguities: Size = 100,
 ) -> Reading fails Refusal {
+  // No tree that's returned is more than 200 levels tall.
+  claim if succeeds {
+    result.tree.fits(200) and every warning in result.warnings { warning.other_tree.fits(200) }
+  }
+
   var referee = Referee(conventions)
   tree = read_tree(formula, names, edit referee)
   if referee.asked.get(max_ambiguities) is some(excess) {

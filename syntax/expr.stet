@@ -21,8 +21,26 @@ pub type Expr =
 // The parser refuses a taller tree, so that code which recurses over one can't run out of stack.
 pub const max_height = 200
 
+// No path from the root to a leaf has more than `levels` nodes.
+pub spec fn Expr.fits(self, levels: Int) -> Bool {
+  decreases levels
+
+  levels > 0 and every child in @children() { child.fits(levels - 1) }
+}
+
+spec fn Expr.children(self) -> [Expr] {
+  match self {
+    :number(_) | :variable(_) | :constant(_) => []
+    :negate(operand) | :absolute(operand) => [operand]
+    :binary(_, left, right) => [left, right]
+    :call(_, arguments) => arguments
+  }
+}
+
 // This recurses no deeper than `levels`, however tall the tree is.
 internal fn Expr.is_within(self, levels: Size) -> Bool {
+  claim result == @fits(levels)
+
   if levels == 0 { return false }
 
   match self {

@@ -8,6 +8,8 @@ import ./tokens as scanning { Kind, Token }
 
 // The brackets and bars have to be paired already.
 pub fn group(tokens: [Token], names: Names, edit referee: Referee) -> Expr fails Refusal {
+  claim if succeeds { result.fits(max_height) }
+
   too_deep = Refusal {
     problem: :too_deep,
     span: Span { start: 0, end: tokens[tokens.size - 1].span.end },

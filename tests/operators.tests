@@ -34,7 +34,17 @@ test "the tree tells variables from constants" {
 }
 
 test "the tallest tree's echo can be read, and a taller tree is refused" {
-  (before, after) = each(("-", ""), ("x^", ""), ("", "+x"), ("sin(", ")"), ("x*(", ")"))
+  (before, after) = each(
+    ("-", ""),
+    ("x^", ""),
+    ("", "+x"),
+    ("sin(", ")"),
+    ("x*(", ")"),
+    ("|(", ")|"),
+    ("max(", ",1)"),
+    ("max(1,", ")"),
+    ("max(1,2,", ",3)"),
+  )
   tallest = echo(before.repeat(199) + "x" + after.repeat(199))
   expect echo(tallest) == tallest
 
@@ -43,6 +53,11 @@ test "the tallest tree's echo can be read, and a taller tree is refused" {
     problem: :too_deep,
     ..,
   }
+}
+
+test "a long sum is too tall in any of a call's arguments" {
+  formula = each("max(_, 1)", "max(1, _)", "max(1, 2, _, 3)").replace("_", "x" + "+x".repeat(300))
+  expect echo(formula) fails Refusal { problem: :too_deep, .. }
 }
 
 test "deep nesting of any kind is refused before the stack runs out" {
