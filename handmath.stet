@@ -2,13 +2,11 @@
 
 pub module
 
-import ./syntax/conventions as settling { Referee }
+import ./syntax/conventions as settling
 import ./syntax/expr
-import ./syntax/grammar
 import ./syntax/names as naming
-import ./syntax/pairing
+import ./syntax/readings { Budget, Input, Parsed }
 import ./syntax/refusal
-import ./syntax/tokens { scan }
 
 pub type Names = naming.Names
 pub type Function = naming.Function
@@ -36,7 +34,8 @@ pub type Span = refusal.Span
 pub data Reading { tree: Expr, echo: Text, warnings: List<Warning> }
 
 // A grouping that a convention settled. `span` is where the two readings part, and the other
-// reading is of the whole formula, with just this grouping settled the other way.
+// reading is of the whole formula, with just this grouping settled the other way, along with any
+// words that have to change with it.
 pub data Warning { question: Question, span: Span, other_tree: Expr, other_echo: Text }
 
 pub Warning is Shown {
@@ -46,7 +45,8 @@ pub Warning is Shown {
 }
 
 // Each ambiguity costs another parse and another copy of the formula. `max_ambiguities` keeps that
-// from growing with the square of a hostile formula's size.
+// from growing with the square of a hostile formula's size. It also limits the further parses that
+// are tried when one word's other reading needs other words to change.
 pub fn parse(
   formula: Str,
   names: Names,
@@ -58,18 +58,20 @@ pub fn parse(
     result.tree.fits(200) and every warning in result.warnings { warning.other_tree.fits(200) }
   }
 
-  var referee = Referee(conventions)
-  tree = read_tree(formula, names, edit referee)
-  if referee.asked.get(max_ambiguities) is some(excess) {
+  input = Input { formula, names, conventions }
+  Parsed { tree, asked } = input.parse(:nothing)
+  if asked.get(max_ambiguities) is some(excess) {
     fail Refusal { problem: :too_ambiguous(max_ambiguities), span: excess.span }
   }
 
-  var warnings = List<Warning>()
-  for index, ambiguity in referee.asked {
-    // One word's other split may only make sense along with another's, as in acosh^acosh2.
-    other_tree = other_reading(formula, names, Referee(conventions, :position(index)))
-      else other_reading(formula, names, Referee(conventions, :kind(ambiguity.question)))
-      else continue
+  var warnings = List<Warning>(), budget = Budget { limit: max_ambiguities }
+  for index, ambiguity in asked {
+    other_tree = if ambiguity.is_about_word() {
+      input.reread_word(ambiguity, edit budget) else continue
+    } else {
+      input.parse(:position(index)).tree
+    }
+
     warnings.push(Warning {
       question: ambiguity.question,
       span: ambiguity.span,
@@ -80,19 +82,4 @@ pub fn parse(
 
   warnings.sort_by(warning => warning.span.start)
   Reading { echo: tree.echo(), tree, warnings }
-}
-
-// This is none if the other answer leaves no formula, as when "acosh" would end in a function.
-fn other_reading(formula: Str, names: Names, take referee: Referee) -> Expr? {
-  read_tree(formula, names, edit referee) catch e {
-    // A reading that's only too tall does exist, and dropping its warning would hide that.
-    if e.problem is :too_deep { fail e }
-    return none
-  }
-}
-
-fn read_tree(formula: Str, names: Names, edit referee: Referee) -> Expr {
-  var tokens = scan(formula, names, edit referee)
-  pairing.pair(edit tokens, edit referee)
-  grammar.group(tokens, names, edit referee)
 }

@@ -41,6 +41,9 @@ pub table Question     | topic: Str {
   e_notation           | "whether this letter stands for a power of ten"
 }
 
+// Only these change what the tokens are, so only their other answers can leave no formula.
+pub fn Ambiguity.is_about_word(self) -> Bool { @question is :overlapping_names | :e_notation }
+
 fn Conventions.says_yes(self, question: Question) -> Bool {
   match question {
     :divisor => @divisor == :whole_product
@@ -58,8 +61,9 @@ fn Conventions.says_yes(self, question: Question) -> Bool {
 
 pub data Ambiguity { question: Question, span: Span }
 
-// Which questions get the opposite answer: the one at a position in `asked`, or all of one kind.
-pub type Overruled = nothing | position(Int) | kind(Question)
+// Which questions get the opposite answer: the one at a position in `asked`, or a list of those
+// about words, whose positions can depend on each other's answers.
+pub type Overruled = nothing | position(Int) | all_of(List<Ambiguity>)
 
 // The parser can only learn a convention by asking a referee, which records the question. So no
 // grouping can depend on a convention unnoticed.
@@ -76,7 +80,13 @@ pub fn Referee.new(conventions: Conventions, overruled: Overruled = :nothing) ->
 pub fn Referee.ask(edit self, question: Question, span: Span) -> Bool {
   claim @asked == old @asked + [Ambiguity { question, span }]
 
-  is_overruled = @overruled == :position(@asked.size) or @overruled == :kind(question)
-  @asked.push(Ambiguity { question, span })
+  ambiguity = Ambiguity { question, span }
+  is_overruled = match @overruled {
+    :nothing => false
+    :position(at) => at == @asked.size
+    :all_of(changed) => changed.has(ambiguity)
+  }
+
+  @asked.push(ambiguity)
   @conventions.says_yes(question) != is_overruled
 }

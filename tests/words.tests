@@ -1,5 +1,5 @@
-import handmath { Conventions }
-import ./helpers { readings, refusal }
+import handmath { Conventions, Function, Names, Refusal }
+import ./helpers { marked, readings, refusal, school_names }
 
 test readings {
   "acosh-1"  => ["(acos(h) - 1)", "(a * cosh(-1))"]
@@ -20,6 +20,44 @@ test readings {
 test "two words that can only split the other way together each get a warning" {
   expect readings("acosh^acosh2")[..3]
     == ["acos(h ^ acos(h * 2))", "(a * ((cosh(cosh(2))) ^ a))", "(acos(h ^ a) * cosh(2))"]
+}
+
+test "they still do when a third word can't change with them" {
+  expect readings("acosh^acosh2 + acosh")
+    == readings("acosh^acosh2").map(echo => "({echo} + acos(h))")
+}
+
+test "a word gets a warning if its other split needs an e to be read the other way" {
+  expect readings("acosh^2e-3", Conventions { e_notation: :power_of_ten })
+    == ["acos(h ^ (2 * (10 ^ (-3))))", "((a * ((cosh(e)) ^ 2)) - 3)", "(acos((h ^ 2) * e) - 3)"]
+}
+
+test "a word gets a warning if the bars only pair when a distant word changes with it" {
+  names = Names(["p", "r", "uv", "vw", "x"], [], ["pq", "qr", "u", "w"].map(name => Function(name)))
+  formula = "|pqr|x + uvw|x|"
+  warnings = handmath.parse(formula, names).warnings
+  expect warnings.map(warning => marked(formula, warning.span))
+    == ["|«pqr»|x + uvw|x|", "|pqr|x + «uvw»|x|"]
+  expect warnings[0].other_echo == "|(p * qr(|(x + u(vw))| * x))|"
+}
+
+test "many words that can't change set off no long search" {
+  term = each("*acosh", "+|acosh|", "*acosh^2", "+(acosh)")
+  warnings = handmath.parse("x" + term.repeat(50), school_names()).warnings
+  expect warnings.all(warning => warning.question == :argument_at_function)
+}
+
+test "a search that's too long is refused, and the caller can change the limit" {
+  formula = "acosh^".repeat(14) + "acosh(x)"
+  expect handmath.parse(formula, school_names(), max_ambiguities: 104) fails Refusal {
+    problem: :too_ambiguous(104),
+    ..,
+  }
+
+  expect refusal(formula).ends_with("the formula has more ambiguities than the limit of 100")
+
+  warnings = handmath.parse(formula, school_names(), max_ambiguities: 105).warnings
+  expect warnings.count(warning => warning.question == :overlapping_names) == 15
 }
 
 test refusal {

@@ -1,0 +1,93 @@
+// Reads a formula under one set of answers, and finds the other reading of an ambiguity.
+
+import ./conventions as settling { Ambiguity, Conventions, Overruled, Referee }
+import ./expr { Expr }
+import ./grammar
+import ./names as naming { Names }
+import ./pairing
+import ./refusal as refusing { Refusal }
+import ./tokens as scanning { Token, scan }
+
+// A formula, and all that the caller has said about how to read it.
+pub data Input { formula: Str, names: read Names, conventions: Conventions }
+
+pub data Parsed { tree: Expr, asked: List<Ambiguity> }
+
+pub fn Input.parse(self, overruled: Overruled) -> Parsed fails Refusal {
+  var referee = Referee(@conventions, overruled)
+  var tokens = scan(@formula, @names, edit referee)
+  pairing.pair(edit tokens, edit referee)
+  tree = grammar.group(tokens, @names, edit referee)
+  Parsed { tree, asked: referee.asked }
+}
+
+// Counts the combinations of answers that are tried, which a hostile formula could make
+// exponential.
+pub data Budget { limit: Size, spent: Size = 0 }
+
+// Changes the answer to a question about a word, and as few others as it takes to leave a formula.
+// In acosh^acosh2, the first word can only end in cosh if the second starts with a. This is none if
+// no answers will do, as when "acosh" would end the formula with a function.
+pub fn Input.reread_word(self, ambiguity: Ambiguity, edit budget: Budget) -> Expr? fails Refusal {
+  var tries: List<List<Ambiguity>> = [[ambiguity]], next = 0
+  while next < tries.size {
+    changed = tries[next]
+    next += 1
+    return @parse(:all_of(changed)).tree catch refusal {
+      // A reading that's only too tall does exist, and dropping its warning would hide that.
+      if refusal.problem is :too_deep { fail refusal }
+
+      for suspect in @suspects(changed, refusal) {
+        wider = (changed + [suspect]).sorted_by(asked => (asked.span.start, asked.span.end))
+        if tries.has(wider) { continue }
+        if budget.spent == budget.limit {
+          fail Refusal { problem: :too_ambiguous(budget.limit), span: ambiguity.span }
+        }
+
+        budget.spent += 1
+        tries.push(wider)
+      }
+
+      continue
+    }
+  }
+
+  none
+}
+
+// The questions that haven't been changed yet, and whose other answers might lift a refusal.
+fn Input.suspects(self, changed: List<Ambiguity>, refusal: Refusal) -> List<Ambiguity> {
+  var referee = Referee(@conventions, :all_of(changed))
+
+  // If a word can't even be scanned that way, no other word can help it.
+  tokens = scan(@formula, @names, edit referee) catch Refusal(_) { return [] }
+  blamed = culprits(tokens, refusal)
+  referee.asked.filter(asked => {
+    not changed.has(asked)
+      and blamed.any(token => asked.span.start <= token.span.start < asked.span.end)
+  })
+}
+
+// One word's answer can clash with another's in two ways. A function leaves a bar after it unable
+// to close. Or a power that has to be one plain value, as in sin^-2e3 or sin^cos x, meets a
+// function or a power of ten.
+fn culprits(tokens: [Token], refusal: Refusal) -> List<Token> {
+  if refusal.problem is :unpaired_bar {
+    var functions = List<Token>()
+    for at, token in tokens {
+      if token.kind is :function(_) and tokens[at + 1].kind is :bar | :operator(:power) {
+        functions.push(token)
+      }
+    }
+
+    return functions
+  }
+
+  at = tokens.find_where(token => token.span == refusal.span and needs_value(token)) else return []
+  tokens[..at + 1].last_items(longest_clash).filter(needs_value)
+}
+
+// The number of tokens in sin^-2e.
+const longest_clash = 5
+
+fn needs_value(token: Token) -> Bool { token.kind is :function(_) | :times_ten_to }
