@@ -34,9 +34,35 @@ pub NameError is Shown {
 }
 
 pub type Names { meanings: Map<Text, Meaning>, longest_size: Size }
+  claim every name, _ in @meanings { 1 <= name.size <= @longest_size }
+  claim every name, meaning in @meanings {
+    if meaning is :function(function) { function.name == name }
+  }
+
+// The text from `start` to `end` is a declared name.
+pub spec fn Names.has_at(self, text: Str, start: Int, end: Int) -> Bool {
+  0 <= start < end <= text.size and text.slice(start, end) is some(name) and @meanings.has(name)
+}
 
 pub fn Names.new(variables: [Str] = [], constants: [Str] = [], functions: [Function] = []) -> Names
     fails NameError {
+  // Each name has the meaning that it was declared with, and there are no others.
+  claim if succeeds {
+    every name in variables { result.meanings.get(name) is some(:variable) }
+  }
+
+  claim if succeeds {
+    every name in constants { result.meanings.get(name) is some(:constant) }
+  }
+
+  claim if succeeds {
+    every function in functions { result.meanings.get(function.name) == :function(function) }
+  }
+
+  claim if succeeds {
+    result.meanings.size == variables.size + constants.size + functions.size
+  }
+
   var names = Names { meanings: Map(), longest_size: 0 }
   for name in variables { names.declare(name, :variable) }
   for name in constants { names.declare(name, :constant) }
@@ -51,6 +77,8 @@ pub fn Names.new(variables: [Str] = [], constants: [Str] = [], functions: [Funct
 }
 
 fn Names.declare(edit self, name: Str, take meaning: Meaning) {
+  proved require if meaning is :function(function) { function.name == name }
+
   if not is_writable(name) { fail NameError.unwritable(name) }
   if @meanings.has(name) { fail NameError.declared_twice(name) }
 
@@ -66,6 +94,8 @@ internal fn Names.function(self, name: Str) -> Function? {
 
 // The size of each declared name that the text starts with.
 internal fn Names.prefix_sizes(self, text: Str) -> List<Int> {
+  claim every size: Int { result.has(size) == @has_at(text, 0, size) }
+
   var sizes = List<Int>()
   for size in 1..=min(@longest_size, text.size) {
     if text.slice(0, size) is some(prefix) and @meanings.has(prefix) { sizes.push(size) }

@@ -22,3 +22,15 @@ test "an inverse has to be a declared function" {
   expect Names(["g"], functions: [Function("f", inverse: "g")]) fails :unknown_inverse("g")
   expect Names(functions: [Function("f", inverse: "g"), Function("g")]) succeeds
 }
+
+test "a name of any size is found" {
+  size = each(1, 8, 9, 16, 17, 64, 65, 300)
+  long = "a".repeat(size) + "z"
+  expect Names([long, "a"]).prefix_sizes(long + "a") == [1, size + 1]
+}
+
+test "an error names the name" {
+  expect "{NameError.unwritable("2x")}" == `"2x" can't be typed as a name`
+  expect "{NameError.declared_twice("e")}" == `"e" is declared twice`
+  expect "{NameError.unknown_inverse("g")}" == `the inverse "g" isn't a declared function`
+}

@@ -83,7 +83,7 @@ fn Scanner.read_from(edit self, first: Char, edit referee: Referee) {
   if first.is_space() {
     @at += first.utf8_size()
   } else if first is '0'..='9' | '.' {
-    @read_number()
+    @read_number(@rest().skip(0, numeric))
   } else if naming.starts_name(first) {
     @read_word(edit referee)
   } else if first == '⁻' or superscript_digit(first) is not none {
@@ -97,8 +97,7 @@ fn Scanner.read_from(edit self, first: Char, edit referee: Referee) {
   }
 }
 
-fn Scanner.read_number(edit self) {
-  size = @rest().skip(0, numeric)
+fn Scanner.read_number(edit self, size: Int) {
   (whole, fraction) = @rest()[..size].cut('.')
   if fraction is some(places) and (places.is_empty() or places.has('.')) {
     fail Refusal { problem: :malformed_number, span: @span(size) }
@@ -127,21 +126,43 @@ fn superscript_digit(c: Char) -> Int? { superscript_digits.find(c) }
 
 // A word is a run of names and numbers with nothing between them, such as "xsin2y".
 fn Scanner.read_word(edit self, edit referee: Referee) {
+  spec typed = leading_word(old @rest())
+  spec origin = old @at
+  spec first = old @tokens.size
+
+  // The new tokens cover the word, and no two or more of them in a row spell a declared name.
+  claim if succeeds { covers(@tokens[first..], origin, origin + typed.size) }
+  claim if succeeds {
+    every i in first..@tokens.size {
+      every j in i + 1..@tokens.size {
+        not is_name_at(typed, @names, @tokens[i].span.start - origin, @tokens[j].span.end - origin)
+      }
+    }
+  }
+
   word = leading_word(@formula[@at..])
   var ends = piece_ends(word, @names)
   for start in 0..word.size {
+    invariant lists_names(ends, word, @names)
+
     if is_e_notation(@formula, @at + start) { ends[start].push(start + 1) }
   }
 
   cuts = choose_split(ends, @span(word.size), edit referee)
     else fail Refusal { problem: :unknown_name(word), span: @span(word.size) }
   for index in 1..cuts.size {
+    invariant @tokens.size == first + index - 1 and @at == origin + cuts[index - 1]
+    invariant every i in first..@tokens.size {
+      @tokens[i].span.start == origin + cuts[i - first]
+        and @tokens[i].span.end == origin + cuts[i - first + 1]
+    }
+
     @read_piece(word[cuts[index - 1]..cuts[index]], edit referee)
   }
 }
 
 fn Scanner.read_piece(edit self, piece: Str, edit referee: Referee) {
-  if numeric.has(piece[0]) { return @read_number() }
+  if numeric.has(piece[0]) { return @read_number(piece.size) }
 
   span = @span(piece.size)
   declared = name_kind(piece, @names)
@@ -191,21 +212,64 @@ fn name_kind(name: Str, names: Names) -> Kind? {
 // For each position in a word, lists the ends of the names and numbers that begin there. None ends
 // inside a number, or "log100" could be read as the log10 of 0.
 fn piece_ends(word: Str, names: Names) -> List<List<Int>> {
+  claim lists_names(result, word, names)
+
   var ends = List.filled(word.size, List<Int>())
   for start in 0..word.size {
+    invariant every from in 0..start {
+      every end: Int {
+        if is_name_at(word, names, from, end) { ends[from].has(end) }
+      }
+    }
+
     if not can_cut(word, start) { continue }
 
     ends[start] = if numeric.has(word[start]) {
       [word.skip(start, numeric)]
     } else {
-      names.prefix_sizes(word[start..]).map(size => start + size).filter(end => can_cut(word, end))
+      name_ends(word, names, start)
     }
   }
 
   ends
 }
 
+fn name_ends(word: Str, names: Names, start: Size) -> List<Int> {
+  claim every end: Int {
+    result.has(end) == (names.has_at(word, start, end) and can_cut(word, end))
+  }
+
+  sizes = names.prefix_sizes(word[start..])
+  prove every end in start..=word.size { sizes.has(end - start) == names.has_at(word, start, end) }
+  sizes.map(size => start + size).filter(end => can_cut(word, end))
+}
+
 fn can_cut(word: Str, at: Int) -> Bool {
   is_inside_number = 0 < at < word.size and numeric.has(word[at - 1]) and numeric.has(word[at])
   word.is_boundary(at) and not is_inside_number
+}
+
+// A declared name lies here in the word, and neither of its ends is inside a number.
+spec fn is_name_at(word: Str, names: Names, start: Int, end: Int) -> Bool {
+  names.has_at(word, start, end)
+    and not is_numeric_at(word, start)
+    and not (is_numeric_at(word, end - 1) and is_numeric_at(word, end))
+}
+
+spec fn is_numeric_at(word: Str, at: Int) -> Bool {
+  0 <= at < word.size and word[at] is '0'..='9' | '.'
+}
+
+spec fn lists_names(ends: [List<Int>], word: Str, names: Names) -> Bool {
+  ends.size == word.size and every start in 0..word.size {
+    every end: Int {
+      if is_name_at(word, names, start, end) { ends[start].has(end) }
+    }
+  }
+}
+
+spec fn covers(tokens: [Token], start: Int, end: Int) -> Bool {
+  (tokens.last()?.span.end else start) == end and every i, token in tokens {
+    token.span.start == if i == 0 { start } else { tokens[i - 1].span.end }
+  }
 }

@@ -17,6 +17,17 @@ test readings {
   "x/1.5E+3" => ["(x / (1.5 * (10 ^ 3)))"]
 }
 
+test "a long name beats its parts, whatever kind of name it is" {
+  conventions = Conventions { overlapping_names: each(handmath.Overlap.all) }
+  (names, echo) = each(
+    (Names(["wave", "wavelength", "length", "x"]), "((x * wavelength) * x)"),
+    (Names(["wave", "length", "x"], ["wavelength"]), "((x * wavelength) * x)"),
+    (Names(["wave", "length", "x"], [], [Function("wavelength")]), "(x * wavelength(x))"),
+  )
+  reading = handmath.parse(each("xwavelengthx", "x wavelength x"), names, conventions)
+  expect reading.echo == echo and reading.warnings == []
+}
+
 test "two words that can only split the other way together each get a warning" {
   expect readings("acosh^acosh2")[..3]
     == ["acos(h ^ acos(h * 2))", "(a * ((cosh(cosh(2))) ^ a))", "(acos(h ^ a) * cosh(2))"]
