@@ -4,11 +4,15 @@ import ./conventions { Question, Referee }
 import ./expr { Expr, Operator, max_height }
 import ./names as naming { Function, Names }
 import ./refusal { Refusal, Span }
+import ./rules { is_terminated, joins_numbers, keeps_numbers_apart }
 import ./tokens as scanning { Kind, Token }
 
 // The brackets and bars have to be paired already.
 pub fn group(tokens: [Token], names: Names, edit referee: Referee) -> Expr fails Refusal {
+  proved require is_terminated(tokens)
+
   claim if succeeds { result.fits(max_height) }
+  claim if succeeds { keeps_numbers_apart(tokens) }
 
   too_deep = Refusal {
     problem: :too_deep,
@@ -25,6 +29,20 @@ pub fn group(tokens: [Token], names: Names, edit referee: Referee) -> Expr fails
 }
 
 type Parser { tokens: [Token], names: read Names, at: Size, referee: Referee }
+  claim every method { identical(@tokens, old @tokens) and @at >= old @at }
+  claim every method {
+    if succeeds and old @at <= @tokens.size { @at <= @tokens.size }
+  }
+  // Whoever calls a method answers for the first token that it reads.
+  claim every method {
+    if succeeds {
+      every at in old @at + 1..@at { not joins_numbers(@tokens, at) }
+    }
+  }
+
+spec fn Parser.kept_numbers_apart(self, from: Int) -> Bool {
+  @at == from or not joins_numbers(@tokens, from)
+}
 
 fn Parser.next(self) -> read Kind { @tokens[@at].kind }
 
@@ -66,6 +84,8 @@ fn Parser.continues_term(self) -> Bool {
 // Multiplies or divides by whatever comes next in a term. Inside a bare argument, a divisor leaves
 // the next function alone, since another convention says whether the argument includes that.
 fn Parser.extend(edit self, take left: Expr, divisor_takes_calls: Bool) -> Expr {
+  claim if succeeds { @kept_numbers_apart(old @at) }
+
   if @eat(:operator(:multiply)) { return :binary(:multiply, left, @factor()) }
   if @eat(:operator(:divide)) {
     return :binary(:divide, left, @operand(:divisor, divisor_takes_calls))
@@ -76,6 +96,8 @@ fn Parser.extend(edit self, take left: Expr, divisor_takes_calls: Bool) -> Expr 
 
 // Every multiplication that isn't written is inserted here.
 fn Parser.implied_product(edit self, take left: Expr) -> Expr {
+  claim if succeeds { @kept_numbers_apart(old @at) }
+
   previous = @tokens[@at - 1]
   if previous.kind is :number(_) | :superscript(_) and @next() is :number(_) {
     fail Refusal { problem: :adjacent_numbers, span: previous.span.through(@span()) }
@@ -114,12 +136,16 @@ fn Parser.factor(edit self) -> Expr {
 
 // Applies the power of ten that comes next, if there is one, as in 2e-3.
 fn Parser.scale(edit self, take number: Expr) -> Expr {
+  claim if succeeds { @kept_numbers_apart(old @at) }
+
   if not @eat(:times_ten_to) { return number }
   :binary(:multiply, number, :binary(:power, :number("10"), @signed_atom()))
 }
 
 // Applies the exponent that comes next, if there is one.
 fn Parser.raise(edit self, take base: Expr) -> Expr {
+  claim if succeeds { @kept_numbers_apart(old @at) }
+
   if @eat(:operator(:power)) { return :binary(:power, base, @exponent()) }
   if @has_trailing_number() and @ask(:trailing_number) { return :binary(:power, base, @factor()) }
   base
@@ -166,6 +192,10 @@ fn Parser.atom(edit self) -> Expr {
 }
 
 fn Parser.enclosed(edit self, closing: Kind) -> Expr {
+  proved require @at < @tokens.size
+    and @next() is :open(_) | :open_bar
+    and closing is :close(_) | :close_bar
+
   @at += 1
   tree = @sum()
   @close(closing)
@@ -173,6 +203,8 @@ fn Parser.enclosed(edit self, closing: Kind) -> Expr {
 }
 
 fn Parser.enclosed_list(edit self, closing: Kind) -> List<Expr> {
+  proved require @at < @tokens.size and @next() is :open(_) and closing is :close(_)
+
   @at += 1
   var trees: List<Expr> = [@sum()]
   while @eat(:comma) { trees.push(@sum()) }
@@ -181,6 +213,8 @@ fn Parser.enclosed_list(edit self, closing: Kind) -> List<Expr> {
 }
 
 fn Parser.call(edit self, function: Function) -> Expr {
+  proved require @at < @tokens.size and @next() == :function(function)
+
   name_span = @span()
   @at += 1
   if not @eat(:operator(:power)) { return @applied(function, name_span) }

@@ -13,8 +13,14 @@ type PlacedRun { run: Run, first: Size, span: Span, is_before_plus: Bool }
 
 // Replaces every `:bar` with `:open_bar` or `:close_bar`.
 pub fn pair(edit tokens: List<Token>, edit referee: Referee) {
+  claim only_bars_differ(old tokens, tokens)
+
   var group = Group { opening: none }, enclosing = List<Group>(), is_after_value = false
   for at in 0..tokens.size {
+    invariant only_bars_differ(old tokens, tokens)
+    invariant are_bars(old tokens, group.runs)
+      and every outer in enclosing { are_bars(old tokens, outer.runs) }
+
     token = tokens[at]
     unmatched = Refusal { problem: :unmatched_bracket, span: token.span }
     var value_start = at
@@ -68,14 +74,22 @@ fn run_at(tokens: [Token], first: Size, is_after_value: Bool) -> PlacedRun {
 }
 
 fn pair_bars(edit tokens: List<Token>, typed_runs: [PlacedRun], edit referee: Referee) {
+  proved require are_bars(tokens, typed_runs)
+
+  claim only_bars_differ(old tokens, tokens)
+
   runs = prefer_sums(typed_runs)
   depths = workable_depths(runs)
   var depth = 0
   for index, placed in runs {
+    invariant only_bars_differ(old tokens, tokens)
+
     (fewest, most) = placed.run.closings(depths[index], depth)
       else panic("every depth that's reached was found to be workable")
     closes = if fewest < most and referee.ask(:bars, placed.span) { fewest } else { most }
     for bar in 0..placed.run.size {
+      invariant only_bars_differ(old tokens, tokens)
+
       tokens[placed.first + bar].kind = if bar < closes { :close_bar } else { :open_bar }
     }
 
@@ -86,6 +100,11 @@ fn pair_bars(edit tokens: List<Token>, typed_runs: [PlacedRun], edit referee: Re
 // Nobody finds |+2| in the middle of |x|+2|y|. So bars between a value and a plus sign all close,
 // unless that leaves no way to pair them, as in 2|+3|.
 fn prefer_sums(runs: [PlacedRun]) -> List<PlacedRun> {
+  claim result.size == runs.size
+  claim every at, placed in result {
+    placed.first == runs[at].first and placed.run.size == runs[at].run.size
+  }
+
   var preferred = copy runs
   for edit placed in preferred {
     if placed.run.can_close and placed.is_before_plus { placed.run.can_open = false }
@@ -109,4 +128,21 @@ fn workable_depths(runs: [PlacedRun]) -> List<Depths> {
   }
 
   depths.reversed()
+}
+
+spec fn is_bar(token: Token) -> Bool { token.kind is :bar | :open_bar | :close_bar }
+
+spec fn only_bars_differ(before: [Token], after: [Token]) -> Bool {
+  after.size == before.size and every at, token in after {
+    token.span == before[at].span
+      and (token.kind == before[at].kind or (is_bar(token) and is_bar(before[at])))
+  }
+}
+
+spec fn are_bars(tokens: [Token], runs: [PlacedRun]) -> Bool {
+  every placed in runs {
+    every at in placed.first..placed.first + placed.run.size {
+      at < tokens.size and is_bar(tokens[at])
+    }
+  }
 }

@@ -5,6 +5,7 @@ import ./conventions { Referee }
 import ./expr { Expr, Operator }
 import ./names as naming { Function, Names }
 import ./refusal { Refusal, Span }
+import ./rules
 import ./splits
 
 pub type Bracket = round | square | curly
@@ -55,15 +56,19 @@ table symbol(c: Char) -> Kind? {
   else                     => none
 }
 
-// The last token is always `:end`.
 pub fn scan(formula: Str, names: Names, edit referee: Referee) -> List<Token> {
+  claim if succeeds { rules.is_terminated(result) }
+
   var scanner = Scanner { formula, names, at: 0, tokens: [] }
   while scanner.next_char() is some(c) { scanner.read_from(c, edit referee) }
-  scanner.emit(:end, 0)
-  take scanner.tokens
+  end = Token { kind: :end, span: scanner.span(0) }
+  var tokens = take scanner.tokens
+  tokens.push(end)
+  tokens
 }
 
 type Scanner { formula: Str, names: read Names, at: Size, tokens: List<Token> }
+  claim every token in @tokens { token.kind is not :end }
 
 fn Scanner.rest(self) -> Str { @formula[@at..] }
 
@@ -75,6 +80,8 @@ fn Scanner.next_char(self) -> Char? {
 fn Scanner.span(self, size: Int) -> Span { Span { start: @at, end: @at + size } }
 
 fn Scanner.emit(edit self, take kind: Kind, size: Int) {
+  proved require kind is not :end
+
   @tokens.push(Token { kind, span: @span(size) })
   @at += size
 }
