@@ -4,7 +4,7 @@ import ./conventions { Question, Referee }
 import ./expr { Expr, Operator, max_height }
 import ./names as naming { Function, Names }
 import ./refusal { Refusal, Span }
-import ./rules { is_terminated, joins_numbers, keeps_numbers_apart }
+import ./rules { Mark, is_terminated, joins_numbers, keeps_numbers_apart, token_marks, tree_marks }
 import ./tokens as scanning { Kind, Token }
 
 // The brackets and bars have to be paired already.
@@ -13,6 +13,7 @@ pub fn group(tokens: [Token], names: Names, edit referee: Referee) -> Expr fails
 
   claim if succeeds { result.fits(max_height) }
   claim if succeeds { keeps_numbers_apart(tokens) }
+  claim if succeeds { rules.keeps_order(result, tokens) }
 
   too_deep = Refusal {
     problem: :too_deep,
@@ -44,6 +45,19 @@ spec fn Parser.kept_numbers_apart(self, from: Int) -> Bool {
   @at == from or not joins_numbers(@tokens, from)
 }
 
+// The marks have grown by just those of the tokens that were read since `from`.
+spec fn Parser.has_added(self, before: [Mark], after: [Mark], from: Int) -> Bool {
+  rules.raises_function(@tokens) or after == before + rules.typed_marks(@tokens, from, @at)
+}
+
+spec fn Parser.has_read(self, tree: Expr, from: Int) -> Bool {
+  @has_added([], tree_marks(tree), from)
+}
+
+spec fn Parser.has_extended(self, left: Expr, tree: Expr, from: Int) -> Bool {
+  @has_added(tree_marks(left), tree_marks(tree), from)
+}
+
 fn Parser.next(self) -> read Kind { @tokens[@at].kind }
 
 fn Parser.span(self) -> Span { @tokens[@at].span }
@@ -66,14 +80,28 @@ fn Parser.close(edit self, closing: Kind) {
 
 // allow(deep-input): `factor` limits the depth, and a test takes the longest chains to that limit.
 fn Parser.sum(edit self) -> Expr {
+  claim if succeeds { @has_read(result, old @at) }
+
   var tree = @term()
-  while @eat_sign() is some(operator) { tree = :binary(operator, tree, @term()) }
+  while @eat_sign() is some(operator) {
+    invariant @has_read(tree, old @at)
+
+    tree = :binary(operator, tree, @term())
+  }
+
   tree
 }
 
 fn Parser.term(edit self) -> Expr {
+  claim if succeeds { @has_read(result, old @at) }
+
   var tree = @factor()
-  while @continues_term() { tree = @extend(tree, divisor_takes_calls: true) }
+  while @continues_term() {
+    invariant @has_read(tree, old @at)
+
+    tree = @extend(tree, divisor_takes_calls: true)
+  }
+
   tree
 }
 
@@ -84,6 +112,7 @@ fn Parser.continues_term(self) -> Bool {
 // Multiplies or divides by whatever comes next in a term. Inside a bare argument, a divisor leaves
 // the next function alone, since another convention says whether the argument includes that.
 fn Parser.extend(edit self, take left: Expr, divisor_takes_calls: Bool) -> Expr {
+  claim if succeeds { @has_extended(left, result, old @at) }
   claim if succeeds { @kept_numbers_apart(old @at) }
 
   if @eat(:operator(:multiply)) { return :binary(:multiply, left, @factor()) }
@@ -96,6 +125,7 @@ fn Parser.extend(edit self, take left: Expr, divisor_takes_calls: Bool) -> Expr 
 
 // Every multiplication that isn't written is inserted here.
 fn Parser.implied_product(edit self, take left: Expr) -> Expr {
+  claim if succeeds { @has_extended(left, result, old @at) }
   claim if succeeds { @kept_numbers_apart(old @at) }
 
   previous = @tokens[@at - 1]
@@ -108,9 +138,15 @@ fn Parser.implied_product(edit self, take left: Expr) -> Expr {
 
 // Reads a factor, and the implied product that it starts if the convention reaches that far.
 fn Parser.operand(edit self, question: Question, takes_calls: Bool) -> Expr {
+  claim if succeeds { @has_read(result, old @at) }
+
   var tree = @factor()
   if @has_implied_factor(takes_calls) and @ask(question) {
-    while @has_implied_factor(takes_calls) { tree = @implied_product(tree) }
+    while @has_implied_factor(takes_calls) {
+      invariant @has_read(tree, old @at)
+
+      tree = @implied_product(tree)
+    }
   }
 
   tree
@@ -122,6 +158,8 @@ fn Parser.has_implied_factor(self, takes_calls: Bool) -> Bool {
 
 // A factor is a value with its signs and its exponent, such as -x^2.
 fn Parser.factor(edit self) -> Expr {
+  claim if succeeds { @has_read(result, old @at) }
+
   // Every recursion passes through here. An echo does so at most twice for each level of its tree,
   // as in (-(-x)), so the echo of any tree that's accepted is within this limit.
   max_depth 2 * max_height
@@ -136,6 +174,7 @@ fn Parser.factor(edit self) -> Expr {
 
 // Applies the power of ten that comes next, if there is one, as in 2e-3.
 fn Parser.scale(edit self, take number: Expr) -> Expr {
+  claim if succeeds { @has_extended(number, result, old @at) }
   claim if succeeds { @kept_numbers_apart(old @at) }
 
   if not @eat(:times_ten_to) { return number }
@@ -144,6 +183,7 @@ fn Parser.scale(edit self, take number: Expr) -> Expr {
 
 // Applies the exponent that comes next, if there is one.
 fn Parser.raise(edit self, take base: Expr) -> Expr {
+  claim if succeeds { @has_extended(base, result, old @at) }
   claim if succeeds { @kept_numbers_apart(old @at) }
 
   if @eat(:operator(:power)) { return :binary(:power, base, @exponent()) }
@@ -160,6 +200,8 @@ fn Parser.has_trailing_number(self) -> Bool {
 }
 
 fn Parser.signed_atom(edit self) -> Expr {
+  claim if succeeds { @has_read(result, old @at) }
+
   sign = @eat_sign()
 
   // In sin^|n|x, the bars were paired without knowing that an argument has to follow them.
@@ -169,6 +211,8 @@ fn Parser.signed_atom(edit self) -> Expr {
 
 // Brackets say where an exponent ends, as in x^(n-1)y, and so does a function, as in x^2 sin x.
 fn Parser.exponent(edit self) -> Expr {
+  claim if succeeds { @has_read(result, old @at) }
+
   match @next() {
     :superscript(_) => @atom()
     :open(_) => @factor()
@@ -177,6 +221,8 @@ fn Parser.exponent(edit self) -> Expr {
 }
 
 fn Parser.atom(edit self) -> Expr {
+  claim if succeeds { @has_read(result, old @at) }
+
   leaf: Expr = match @next() {
     :open(bracket) => return @enclosed(:close(bracket))
     :open_bar => return :absolute(@enclosed(:close_bar))
@@ -196,6 +242,10 @@ fn Parser.enclosed(edit self, closing: Kind) -> Expr {
     and @next() is :open(_) | :open_bar
     and closing is :close(_) | :close_bar
 
+  claim if succeeds {
+    @at > old @at and @has_added([], tree_marks(result) + token_marks(closing), old @at + 1)
+  }
+
   @at += 1
   tree = @sum()
   @close(closing)
@@ -205,15 +255,33 @@ fn Parser.enclosed(edit self, closing: Kind) -> Expr {
 fn Parser.enclosed_list(edit self, closing: Kind) -> List<Expr> {
   proved require @at < @tokens.size and @next() is :open(_) and closing is :close(_)
 
+  claim if succeeds {
+    @has_added([], result.flat_map(tree => tree_marks(tree)), old @at)
+  }
+
   @at += 1
   var trees: List<Expr> = [@sum()]
-  while @eat(:comma) { trees.push(@sum()) }
+  while @eat(:comma) {
+    invariant @has_added([], trees.flat_map(tree => tree_marks(tree)), old @at)
+    invariant old @at < @at <= @tokens.size
+    invariant every at in old @at + 1..@at { not joins_numbers(@tokens, at) }
+
+    prove @has_added([], trees.flat_map(tree => tree_marks(tree)), old @at)
+    spec start = @at
+    next = @sum()
+    prove rules.typed_marks(@tokens, old @at, @at)
+      == rules.typed_marks(@tokens, old @at, start) + rules.typed_marks(@tokens, start, @at)
+    trees.push(next)
+  }
+
   @close(closing)
   trees
 }
 
 fn Parser.call(edit self, function: Function) -> Expr {
   proved require @at < @tokens.size and @next() == :function(function)
+
+  claim if succeeds { @has_read(result, old @at) }
 
   name_span = @span()
   @at += 1
@@ -232,6 +300,10 @@ fn Parser.call(edit self, function: Function) -> Expr {
 }
 
 fn Parser.applied(edit self, function: Function, name_span: Span) -> Expr {
+  claim if succeeds {
+    @has_added([:function(function.name)], tree_marks(result), old @at)
+  }
+
   :open(bracket) = @next() else return apply(function, [@bare_argument()], name_span)
 
   arguments = @enclosed_list(:close(bracket))
@@ -243,8 +315,12 @@ fn Parser.applied(edit self, function: Function, name_span: Span) -> Expr {
 }
 
 fn Parser.bare_argument(edit self) -> Expr {
+  claim if succeeds { @has_read(result, old @at) }
+
   var tree = @factor(), granted = List<Question>()
   while @continues_term() {
+    invariant @has_read(tree, old @at)
+
     // A question is asked once for each argument, so that sin 2xy has one warning.
     question = @argument_question()
     if not (granted.has(question) or @ask(question)) { break }

@@ -1,5 +1,6 @@
 // Defines the terms that the claims use. None of this is built.
 
+import ./expr { Expr, Operator }
 import ./tokens as scanning { Kind, Token }
 
 spec fn kind_at(tokens: [Token], at: Int) -> Kind? { tokens.get(at)?.kind }
@@ -25,4 +26,70 @@ spec fn is_function_power(tokens: [Token], at: Int) -> Bool {
 // There's one `:end`, and it comes last.
 pub spec fn is_terminated(tokens: [Token]) -> Bool {
   tokens.size > 0 and every at, token in tokens { (token.kind is :end) == (at == tokens.size - 1) }
+}
+
+// What a tree has to keep of a formula. Brackets and the signs + * ^ may come and go.
+pub spec type Mark =
+  | number(Text)
+  | variable(Text)
+  | constant(Text)
+  | function(Text)
+  | minus
+  | slash
+  | bar
+
+// The tree has the tokens' marks, in their order, and no others. This leaves out any formula with a
+// power on a function's name, which moves, as in sin^2 x.
+pub spec fn keeps_order(tree: Expr, tokens: [Token]) -> Bool {
+  raises_function(tokens) or tree_marks(tree) == typed_marks(tokens, 0, tokens.size)
+}
+
+pub spec fn raises_function(tokens: [Token]) -> Bool {
+  any at in 1..tokens.size {
+    tokens[at - 1].kind is :function(_) and tokens[at].kind is :operator(:power)
+  }
+}
+
+pub spec fn tree_marks(tree: Expr) -> [Mark] {
+  match tree {
+    :number(digits) => [:number(digits)]
+    :variable(name) => [:variable(name)]
+    :constant(name) => [:constant(name)]
+    :negate(operand) => [Mark.minus] + tree_marks(operand)
+    :absolute(operand) => [Mark.bar] + tree_marks(operand) + [Mark.bar]
+    :binary(operator, left, right) =>
+      tree_marks(left) + operator_marks(operator) + tree_marks(right)
+    :call(name, arguments) =>
+      [Mark.function(name)] + arguments.flat_map(argument => tree_marks(argument))
+  }
+}
+
+pub spec fn typed_marks(tokens: [Token], from: Int, to: Int) -> [Mark] {
+  if 0 <= from <= to <= tokens.size {
+    tokens[from..to].flat_map(token => token_marks(token.kind))
+  } else {
+    []
+  }
+}
+
+pub spec fn token_marks(kind: Kind) -> [Mark] {
+  match kind {
+    :number(digits) => [:number(digits)]
+    :superscript(power) => tree_marks(power)
+    :variable(name) => [:variable(name)]
+    :constant(name) => [:constant(name)]
+    :function(function) => [:function(function.name)]
+    :operator(operator) => operator_marks(operator)
+    :times_ten_to => [:number("10")]
+    :bar | :open_bar | :close_bar => [:bar]
+    :open(_) | :close(_) | :comma | :end => []
+  }
+}
+
+spec fn operator_marks(operator: Operator) -> [Mark] {
+  match operator {
+    :subtract => [:minus]
+    :divide => [:slash]
+    :add | :multiply | :power => []
+  }
 }
