@@ -34,7 +34,9 @@ pub NameError is Shown {
 }
 
 pub type Names { meanings: Map<Text, Meaning>, longest_size: Size }
-  claim every name, _ in @meanings { 1 <= name.size <= @longest_size }
+  claim every name, _ in @meanings {
+    name.size <= @longest_size and looks_like_name(name, 0, name.size)
+  }
   claim every name, meaning in @meanings {
     if meaning is :function(function) { function.name == name }
   }
@@ -42,6 +44,44 @@ pub type Names { meanings: Map<Text, Meaning>, longest_size: Size }
 // The text from `start` to `end` is a declared name.
 pub spec fn Names.has_at(self, text: Str, start: Int, end: Int) -> Bool {
   0 <= start < end <= text.size and text.slice(start, end) is some(name) and @meanings.has(name)
+}
+
+// The character that starts at this byte, if one does.
+pub spec fn char_at(text: [u8], at: Int) -> Char? {
+  if not (0 <= at < text.size and utf8_whole(text, at)) { return none }
+  Char.of(try u32.of(utf8_point(text, at)))
+}
+
+pub spec fn looks_like_name(text: [u8], start: Int, end: Int) -> Bool {
+  char_at(text, start) is some(first) and starts_name(first) and every at in start..end {
+    if char_at(text, at) is some(c) { continues_name(c) }
+  }
+}
+
+pub proof fn declared_looks_like_name(names: Names, text: Str, start: Int, end: Int) {
+  require names.has_at(text, start, end)
+
+  claim looks_like_name(text, start, end)
+
+  prove looks_like_name(text[start..end], 0, end - start)
+  prove every at in start..end { char_at(text, at) == char_at(text[start..end], at - start) } by {
+    char_in_slice(text, start, end, at)
+  }
+}
+
+pub proof fn char_in_slice(text: Str, start: Int, end: Int, at: Int) {
+  require 0 <= start <= at < end <= text.size, text.is_boundary(end)
+
+  claim char_at(text, at) == char_at(text.bytes[start..end], at - start)
+}
+
+proof fn char_is_listed(text: Str, at: Int) {
+  claim if char_at(text, at) is some(c) { utf8_chars(text).has(Int(c)) }
+
+  if char_at(text, at) is some(c) {
+    utf8_chars_cut(text, at)
+    prove utf8_chars(text.bytes[at..]).first() == Int(c)
+  }
 }
 
 pub fn Names.new(variables: [Str] = [], constants: [Str] = [], functions: [Function] = []) -> Names
@@ -105,7 +145,16 @@ internal fn Names.prefix_sizes(self, text: Str) -> List<Int> {
 }
 
 fn is_writable(name: Str) -> Bool {
+  claim if result { looks_like_name(name, 0, name.size) }
+
   chars = name.char_list()
+  prove chars.first() == char_at(name, 0)
+  prove every at in 0..name.size {
+    if char_at(name, at) is some(c) { chars.has(c) }
+  } by {
+    char_is_listed(name, at)
+  }
+
   chars.first() is some(first) and starts_name(first) and chars.all(continues_name)
 }
 

@@ -1,7 +1,29 @@
 // Defines the terms that the claims use. None of this is built.
 
 import ./expr { Expr, Operator }
+import ./names as naming { Names, char_at }
 import ./tokens as scanning { Kind, Token }
+
+// A declared name lies here in the text, and neither of its ends is inside a number.
+pub spec fn is_name_at(text: Str, names: Names, start: Int, end: Int) -> Bool {
+  names.has_at(text, start, end)
+    and not is_numeric_at(text, start)
+    and not (is_numeric_at(text, end - 1) and is_numeric_at(text, end))
+}
+
+spec fn is_numeric_at(text: Str, at: Int) -> Bool {
+  0 <= at < text.size and text[at] is '0'..='9' | '.'
+}
+
+// No two or more tokens in a row spell a declared name.
+pub spec fn keeps_names_whole(tokens: [Token], formula: Str, names: Names) -> Bool {
+  every i in 0..tokens.size {
+    every j in i + 1..tokens.size {
+      tokens[j].kind is :end
+        or not is_name_at(formula, names, tokens[i].span.start, tokens[j].span.end)
+    }
+  }
+}
 
 spec fn kind_at(tokens: [Token], at: Int) -> Kind? { tokens.get(at)?.kind }
 

@@ -3,9 +3,9 @@
 import unicode
 import ./conventions { Referee }
 import ./expr { Expr, Operator }
-import ./names as naming { Function, Names }
+import ./names as naming { Function, Names, char_at }
 import ./refusal { Refusal, Span }
-import ./rules
+import ./rules { is_name_at, keeps_names_whole }
 import ./splits
 
 pub type Bracket = round | square | curly
@@ -58,9 +58,16 @@ table symbol(c: Char) -> Kind? {
 
 pub fn scan(formula: Str, names: Names, edit referee: Referee) -> List<Token> {
   claim if succeeds { rules.is_terminated(result) }
+  claim if succeeds { keeps_names_whole(result, formula, names) }
 
   var scanner = Scanner { formula, names, at: 0, tokens: [] }
-  while scanner.next_char() is some(c) { scanner.read_from(c, edit referee) }
+  while scanner.next_char() is some(c) {
+    invariant scanner.formula == formula and identical(scanner.names, names)
+    invariant scanner.has_cut_no_name()
+
+    scanner.read_from(c, edit referee)
+  }
+
   end = Token { kind: :end, span: scanner.span(0) }
   var tokens = take scanner.tokens
   tokens.push(end)
@@ -70,9 +77,19 @@ pub fn scan(formula: Str, names: Names, edit referee: Referee) -> List<Token> {
 type Scanner { formula: Str, names: read Names, at: Size, tokens: List<Token> }
   claim every token in @tokens { token.kind is not :end }
 
+// No name is spelled by several tokens, or starts at a token and runs on past what's been read.
+spec fn Scanner.has_cut_no_name(self) -> Bool {
+  keeps_names_whole(@tokens, @formula, @names) and every token in @tokens {
+    every end in @at + 1..=@formula.size { not is_name_at(@formula, @names, token.span.start, end) }
+  }
+}
+
 fn Scanner.rest(self) -> Str { @formula[@at..] }
 
 fn Scanner.next_char(self) -> Char? {
+  claim result == char_at(@formula, @at)
+  claim (result is none) == (@at == @formula.size)
+
   var rest = @rest()
   rest.next_char()
 }
@@ -87,6 +104,18 @@ fn Scanner.emit(edit self, take kind: Kind, size: Int) {
 }
 
 fn Scanner.read_from(edit self, first: Char, edit referee: Referee) {
+  proved require char_at(@formula, @at) == first and @has_cut_no_name()
+
+  claim if succeeds { @has_cut_no_name() }
+
+  prove every end: Int {
+    if is_name_at(@formula, @names, @at, end) {
+      naming.starts_name(first) and first is not '0'..='9' | '.'
+    }
+  } by {
+    naming.declared_looks_like_name(@names, @formula, @at, end)
+  }
+
   if first.is_space() {
     @at += first.utf8_size()
   } else if first is '0'..='9' | '.' {
@@ -133,21 +162,24 @@ fn superscript_digit(c: Char) -> Int? { superscript_digits.find(c) }
 
 // A word is a run of names and numbers with nothing between them, such as "xsin2y".
 fn Scanner.read_word(edit self, edit referee: Referee) {
-  spec typed = leading_word(old @rest())
-  spec origin = old @at
-  spec first = old @tokens.size
+  proved require @has_cut_no_name()
 
-  // The new tokens cover the word, and no two or more of them in a row spell a declared name.
-  claim if succeeds { covers(@tokens[first..], origin, origin + typed.size) }
-  claim if succeeds {
-    every i in first..@tokens.size {
-      every j in i + 1..@tokens.size {
-        not is_name_at(typed, @names, @tokens[i].span.start - origin, @tokens[j].span.end - origin)
+  claim if succeeds { @has_cut_no_name() }
+
+  spec origin = @at
+  spec first = @tokens.size
+  word = leading_word(@formula[@at..])
+  prove ends_word(@formula, origin + word.size)
+  prove every start in origin..origin + word.size {
+    every end: Int {
+      if is_name_at(@formula, @names, start, end) {
+        is_name_at(word, @names, start - origin, end - origin)
       }
     }
+  } by {
+    name_stays_in_word(@formula, @names, origin, word, start, end)
   }
 
-  word = leading_word(@formula[@at..])
   var ends = piece_ends(word, @names)
   for start in 0..word.size {
     invariant lists_names(ends, word, @names)
@@ -157,7 +189,12 @@ fn Scanner.read_word(edit self, edit referee: Referee) {
 
   cuts = choose_split(ends, @span(word.size), edit referee)
     else fail Refusal { problem: :unknown_name(word), span: @span(word.size) }
+  prove every i in 0..cuts.size {
+    every j in i + 2..cuts.size { not is_name_at(word, @names, cuts[i], cuts[j]) }
+  }
+
   for index in 1..cuts.size {
+    invariant (old @tokens).is_prefix_of(@tokens)
     invariant @tokens.size == first + index - 1 and @at == origin + cuts[index - 1]
     invariant every i in first..@tokens.size {
       @tokens[i].span.start == origin + cuts[i - first]
@@ -205,6 +242,9 @@ fn choose_split(ends: [List<Int>], span: Span, edit referee: Referee) -> List<In
 }
 
 fn leading_word(text: Str) -> Str {
+  claim text.starts_with(result)
+  claim ends_word(text, result.size)
+
   unicode.split_prefix_where(text, c => naming.continues_name(c) or c == '.').0
 }
 
@@ -256,17 +296,6 @@ fn can_cut(word: Str, at: Int) -> Bool {
   word.is_boundary(at) and not is_inside_number
 }
 
-// A declared name lies here in the word, and neither of its ends is inside a number.
-spec fn is_name_at(word: Str, names: Names, start: Int, end: Int) -> Bool {
-  names.has_at(word, start, end)
-    and not is_numeric_at(word, start)
-    and not (is_numeric_at(word, end - 1) and is_numeric_at(word, end))
-}
-
-spec fn is_numeric_at(word: Str, at: Int) -> Bool {
-  0 <= at < word.size and word[at] is '0'..='9' | '.'
-}
-
 spec fn lists_names(ends: [List<Int>], word: Str, names: Names) -> Bool {
   ends.size == word.size and every start in 0..word.size {
     every end: Int {
@@ -275,8 +304,26 @@ spec fn lists_names(ends: [List<Int>], word: Str, names: Names) -> Bool {
   }
 }
 
-spec fn covers(tokens: [Token], start: Int, end: Int) -> Bool {
-  (tokens.last()?.span.end else start) == end and every i, token in tokens {
-    token.span.start == if i == 0 { start } else { tokens[i - 1].span.end }
-  }
+// A name that starts in a word ends there too, so it's enough to look at one word at a time.
+proof fn name_stays_in_word(
+  formula: Str,
+  names: Names,
+  origin: Size,
+  word: Str,
+  start: Int,
+  end: Int,
+) {
+  require origin + word.size <= formula.size, word == formula.bytes[origin..origin + word.size]
+  require ends_word(formula, origin + word.size)
+  require origin <= start < origin + word.size, is_name_at(formula, names, start, end)
+
+  claim is_name_at(word, names, start - origin, end - origin)
+
+  naming.declared_looks_like_name(names, formula, start, end)
+  prove end <= origin + word.size
+  prove word.bytes[start - origin..end - origin] == formula.bytes[start..end]
+}
+
+spec fn ends_word(text: [u8], at: Int) -> Bool {
+  at == text.size or (char_at(text, at) is some(c) and not naming.continues_name(c) and c != '.')
 }
