@@ -4,6 +4,63 @@ import ./expr { Expr, Operator }
 import ./names as naming { Names, char_at }
 import ./tokens as scanning { Kind, Token }
 
+// The tokens are the text up to `end`, in order, with only spaces left out. A superscript shares
+// its place with the power sign before it.
+pub spec fn spells(tokens: [Token], formula: Str, end: Int, names: Names) -> Bool {
+  opaque
+
+  is_blank(formula, end_before(tokens, tokens.size), end) and every at, token in tokens {
+    is_spelled(token, formula, names)
+      and if token.kind is :superscript(_) {
+        at > 0 and tokens[at - 1].span == token.span and tokens[at - 1].kind is :operator(:power)
+      } else {
+        is_blank(formula, end_before(tokens, at), token.span.start)
+      }
+  }
+}
+
+spec fn end_before(tokens: [Token], at: Int) -> Int { tokens.get(at - 1)?.span.end else 0 }
+
+spec fn is_blank(text: [u8], start: Int, end: Int) -> Bool {
+  start <= end and every at in start..end {
+    if char_at(text, at) is some(c) { c.is_space() }
+  }
+}
+
+pub spec fn is_spelled(token: Token, formula: Str, names: Names) -> Bool {
+  formula.slice(token.span.start, token.span.end) is some(text) and means(text, token.kind, names)
+}
+
+pub spec fn means(text: Str, kind: Kind, names: Names) -> Bool {
+  opaque
+
+  match kind {
+    :number(digits) =>
+      text.bytes.all(byte => byte is '0'..='9' | '.') and (digits == text or digits == "0" + text)
+    :variable(name) => name == text and names.meaning(text) is some(:variable)
+    :constant(name) => name == text and names.meaning(text) is some(:constant)
+    :function(function) => function.name == text and names.meaning(text) == :function(function)
+    :superscript(_) => is_raised(text, 0, text.size)
+    :operator(:add) => text == "+"
+    :operator(:subtract) => text is "-" | "−" | "–"
+    :operator(:multiply) => text is "*" | "×" | "·" | "⋅"
+    :operator(:divide) => text is "/" | "÷"
+    :operator(:power) => text is "^" | "**" or is_raised(text, 0, text.size)
+    :open(_) => text is "(" | "[" | `{`
+    :close(_) => text is ")" | "]" | `}`
+    :times_ten_to => text is "e" | "E"
+    :comma => text == ","
+    :bar | :open_bar | :close_bar => text == "|"
+    :end => text == ""
+  }
+}
+
+pub spec fn is_raised(text: [u8], start: Int, end: Int) -> Bool {
+  every at in start..end {
+    if char_at(text, at) is some(c) { c is '⁻' | '⁰' | '¹' | '²' | '³' | '⁴'..='⁹' }
+  }
+}
+
 // A declared name lies here in the text, and neither of its ends is inside a number.
 pub spec fn is_name_at(text: Str, names: Names, start: Int, end: Int) -> Bool {
   names.has_at(text, start, end)

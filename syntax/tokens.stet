@@ -59,11 +59,12 @@ table symbol(c: Char) -> Kind? {
 pub fn scan(formula: Str, names: Names, edit referee: Referee) -> List<Token> {
   claim if succeeds { rules.is_terminated(result) }
   claim if succeeds { keeps_names_whole(result, formula, names) }
+  claim if succeeds { rules.spells(result, formula, formula.size, names) }
 
   var scanner = Scanner { formula, names, at: 0, tokens: [] }
   while scanner.next_char() is some(c) {
     invariant scanner.formula == formula and identical(scanner.names, names)
-    invariant scanner.has_cut_no_name()
+    invariant scanner.has_cut_no_name() and scanner.is_faithful()
 
     scanner.read_from(c, edit referee)
   }
@@ -76,6 +77,9 @@ pub fn scan(formula: Str, names: Names, edit referee: Referee) -> List<Token> {
 
 type Scanner { formula: Str, names: read Names, at: Size, tokens: List<Token> }
   claim every token in @tokens { token.kind is not :end }
+  claim every method except [emit] {
+    if succeeds and (old self).is_faithful() { @is_faithful() }
+  }
 
 // No name is spelled by several tokens, or starts at a token and runs on past what's been read.
 spec fn Scanner.has_cut_no_name(self) -> Bool {
@@ -83,6 +87,8 @@ spec fn Scanner.has_cut_no_name(self) -> Bool {
     every end in @at + 1..=@formula.size { not is_name_at(@formula, @names, token.span.start, end) }
   }
 }
+
+spec fn Scanner.is_faithful(self) -> Bool { rules.spells(@tokens, @formula, @at, @names) }
 
 fn Scanner.rest(self) -> Str { @formula[@at..] }
 
@@ -98,6 +104,9 @@ fn Scanner.span(self, size: Int) -> Span { Span { start: @at, end: @at + size } 
 
 fn Scanner.emit(edit self, take kind: Kind, size: Int) {
   proved require kind is not :end
+  proved require @formula.slice(@at, @at + size) is some(text) and rules.means(text, kind, @names)
+
+  claim if kind is not :superscript(_) and (old self).is_faithful() { @is_faithful() }
 
   @tokens.push(Token { kind, span: @span(size) })
   @at += size
@@ -127,6 +136,7 @@ fn Scanner.read_from(edit self, first: Char, edit referee: Referee) {
   } else if @rest().starts_with("**") {
     @emit(:operator(:power), 2)
   } else if symbol(first) is some(kind) {
+    proof symbol_is_spelled(@formula, @names, @at, first, kind)
     @emit(kind, first.utf8_size())
   } else {
     fail Refusal { problem: :unexpected_character(first), span: @span(first.utf8_size()) }
@@ -134,6 +144,9 @@ fn Scanner.read_from(edit self, first: Char, edit referee: Referee) {
 }
 
 fn Scanner.read_number(edit self, size: Int) {
+  proved require 0 <= size <= @formula.size - @at
+    and @formula.bytes[@at..@at + size].all(byte => numeric.has(byte))
+
   (whole, fraction) = @rest()[..size].cut('.')
   if fraction is some(places) and (places.is_empty() or places.has('.')) {
     fail Refusal { problem: :malformed_number, span: @span(size) }
@@ -144,21 +157,50 @@ fn Scanner.read_number(edit self, size: Int) {
 }
 
 fn Scanner.read_superscript(edit self) {
-  sign_size = if @rest().starts_with("⁻") { "⁻".size } else { 0 }
-  (raised, _) =
-    unicode.split_prefix_where(@rest()[sign_size..], c => superscript_digit(c) is not none)
-  size = sign_size + raised.size
-  if raised.is_empty() {
+  claim @at >= old @at and (old @tokens).is_prefix_of(@tokens)
+  claim every i in old @tokens.size..@tokens.size {
+    @tokens[i].span.start == old @at and @tokens[i].span.end > old @at
+  }
+
+  is_negative = @rest().starts_with("⁻")
+  var size = if is_negative { "⁻".size } else { 0 }, rest = @rest()[size..], digits = ""
+  while rest.next_char() is some(c) and superscript_digit(c) is some(digit) {
+    invariant size >= digits.size
+      and @formula.is_boundary(@at + size)
+      and rules.is_raised(@formula, @at, @at + size)
+    invariant rest == @formula.bytes[@at + size..]
+
+    digits.add_int(digit)
+    size = @rest().size - rest.size
+  }
+
+  if digits.is_empty() {
     fail Refusal { problem: :misplaced_symbol, span: @span(size) }
   }
 
-  digits = raised.char_list().filter_map(superscript_digit).map(digit => "{digit}").join("")
-  power: Expr = if sign_size > 0 { :negate(:number(digits)) } else { :number(digits) }
+  prove every at in 0..size {
+    char_at(@formula.bytes[@at..@at + size], at) == char_at(@formula, @at + at)
+  } by {
+    naming.char_in_slice(@formula, @at, @at + size, @at + at)
+  }
+
+  power: Expr = if is_negative { :negate(:number(digits)) } else { :number(digits) }
+  @emit_superscript(power, size)
+}
+
+fn Scanner.emit_superscript(edit self, take power: Expr, size: Int) {
+  proved require @formula.slice(@at, @at + size) is some(text) and rules.is_raised(text, 0, size)
+
   @tokens.push(Token { kind: :operator(:power), span: @span(size) })
+  prove if (old self).is_faithful() { rules.spells(@tokens, @formula, @at + size, @names) }
   @emit(:superscript(power), size)
 }
 
-fn superscript_digit(c: Char) -> Int? { superscript_digits.find(c) }
+fn superscript_digit(c: Char) -> Int? {
+  claim (result is not none) == (c is '⁰' | '¹' | '²' | '³' | '⁴'..='⁹')
+
+  superscript_digits.find(c)
+}
 
 // A word is a run of names and numbers with nothing between them, such as "xsin2y".
 fn Scanner.read_word(edit self, edit referee: Referee) {
@@ -182,7 +224,7 @@ fn Scanner.read_word(edit self, edit referee: Referee) {
 
   var ends = piece_ends(word, @names)
   for start in 0..word.size {
-    invariant lists_names(ends, word, @names)
+    invariant lists_pieces(ends, word, @names)
 
     if is_e_notation(@formula, @at + start) { ends[start].push(start + 1) }
   }
@@ -194,6 +236,7 @@ fn Scanner.read_word(edit self, edit referee: Referee) {
   }
 
   for index in 1..cuts.size {
+    invariant if (old self).is_faithful() { @is_faithful() }
     invariant (old @tokens).is_prefix_of(@tokens)
     invariant @tokens.size == first + index - 1 and @at == origin + cuts[index - 1]
     invariant every i in first..@tokens.size {
@@ -203,9 +246,32 @@ fn Scanner.read_word(edit self, edit referee: Referee) {
 
     @read_piece(word[cuts[index - 1]..cuts[index]], edit referee)
   }
+
+  prove every i in first..@tokens.size {
+    origin <= @tokens[i].span.start < @tokens[i].span.end <= @at
+  }
+
+  prove every i in 0..first { @tokens[i] == (old @tokens)[i] }
+  prove every i in first..@tokens.size {
+    every j in i + 1..@tokens.size {
+      not is_name_at(word, @names, cuts[i - first], cuts[j - first + 1])
+    }
+  }
 }
 
 fn Scanner.read_piece(edit self, piece: Str, edit referee: Referee) {
+  proved require @formula.slice(@at, @at + piece.size) == piece and not piece.is_empty()
+  proved require if numeric.has(piece[0]) { piece.bytes.all(byte => numeric.has(byte)) }
+
+  claim @formula == old @formula and identical(@names, old @names)
+  claim if succeeds { @at == old @at + piece.size }
+  claim if succeeds {
+    @tokens.last() is some(token)
+      and @tokens == old @tokens + [token]
+      and token.span.start == old @at
+      and token.span.end == @at
+  }
+
   if numeric.has(piece[0]) { return @read_number(piece.size) }
 
   span = @span(piece.size)
@@ -259,15 +325,12 @@ fn name_kind(name: Str, names: Names) -> Kind? {
 // For each position in a word, lists the ends of the names and numbers that begin there. None ends
 // inside a number, or "log100" could be read as the log10 of 0.
 fn piece_ends(word: Str, names: Names) -> List<List<Int>> {
-  claim lists_names(result, word, names)
+  claim lists_pieces(result, word, names)
 
   var ends = List.filled(word.size, List<Int>())
   for start in 0..word.size {
-    invariant every from in 0..start {
-      every end: Int {
-        if is_name_at(word, names, from, end) { ends[from].has(end) }
-      }
-    }
+    invariant every from in 0..start { lists_ends(ends[from], word, names, from) }
+    invariant every from in start..word.size { ends[from].is_empty() }
 
     if not can_cut(word, start) { continue }
 
@@ -296,12 +359,18 @@ fn can_cut(word: Str, at: Int) -> Bool {
   word.is_boundary(at) and not is_inside_number
 }
 
-spec fn lists_names(ends: [List<Int>], word: Str, names: Names) -> Bool {
-  ends.size == word.size and every start in 0..word.size {
-    every end: Int {
-      if is_name_at(word, names, start, end) { ends[start].has(end) }
+spec fn lists_pieces(ends: [List<Int>], word: Str, names: Names) -> Bool {
+  ends.size == word.size and every start, listed in ends { lists_ends(listed, word, names, start) }
+}
+
+// Every name that starts here is listed, and a number takes in all its digits and nothing else.
+spec fn lists_ends(listed: [Int], word: Str, names: Names, start: Int) -> Bool {
+  (every end: Int {
+    if is_name_at(word, names, start, end) { listed.has(end) }
+  })
+    and if word.get(start) is some(byte) and numeric.has(byte) {
+      every end in listed { end == word.skip(start, numeric) }
     }
-  }
 }
 
 // A name that starts in a word ends there too, so it's enough to look at one word at a time.
@@ -326,4 +395,16 @@ proof fn name_stays_in_word(
 
 spec fn ends_word(text: [u8], at: Int) -> Bool {
   at == text.size or (char_at(text, at) is some(c) and not naming.continues_name(c) and c != '.')
+}
+
+proof fn symbol_is_spelled(formula: Str, names: Names, at: Size, c: Char, kind: Kind) {
+  require char_at(formula, at) == c, symbol(c) == kind
+
+  claim formula.slice(at, at + c.utf8_size()) is some(text) and rules.means(text, kind, names)
+
+  prove c.utf8_size() == utf8_width(formula[at])
+
+  utf8_chars_cut(formula, at)
+  utf8_rest(formula.bytes[at..])
+  prove formula.is_boundary(at + c.utf8_size())
 }
