@@ -2,7 +2,7 @@
 
 pub module
 
-import ./syntax/conventions as settling
+import ./syntax/conventions as settling { Ambiguity }
 import ./syntax/expr
 import ./syntax/names as naming
 import ./syntax/readings { Budget, Input, Parsed }
@@ -53,9 +53,33 @@ pub fn parse(
   conventions: Conventions = Conventions {},
   max_ambiguities: Size = 100,
 ) -> Reading fails Refusal {
-  // No tree that's returned is more than 200 levels tall.
+  spec given = Input { formula, names, conventions }
+
+  // Every reading keeps the rules, and comes with its own echo.
   claim if succeeds {
-    result.tree.fits(200) and every warning in result.warnings { warning.other_tree.fits(200) }
+    given.allows(result.tree) and result.echo == result.tree.echo()
+  }
+
+  claim if succeeds {
+    every warning in result.warnings { warning.is_sound(given) }
+  }
+
+  // Each question that the parser asks gets a warning, which shows what the other answer gives.
+  claim if succeeds {
+    given.parse(:nothing) returns first
+      and result.tree == first.tree
+      and every index, ambiguity in first.asked {
+        if given.parse(ambiguity.alone(index)) returns other {
+          warns_of(result.warnings, ambiguity, other.tree)
+        }
+      }
+  }
+
+  // Only a question about a word can go without one.
+  claim if succeeds and given.parse(:nothing) returns first {
+    every ambiguity in first.asked {
+      ambiguity.is_about_word() or result.warnings.any(warning => warning.is_about(ambiguity))
+    }
   }
 
   input = Input { formula, names, conventions }
@@ -66,6 +90,17 @@ pub fn parse(
 
   var warnings = List<Warning>(), budget = Budget { limit: max_ambiguities }
   for index, ambiguity in asked {
+    invariant every warning in warnings { warning.is_sound(input) }
+    invariant every earlier in asked[..index] {
+      earlier.is_about_word() or warnings.any(warning => warning.is_about(earlier))
+    }
+
+    invariant every at in 0..index {
+      if input.parse(asked[at].alone(at)) returns other {
+        warns_of(warnings, asked[at], other.tree)
+      }
+    }
+
     other_tree = if ambiguity.is_about_word() {
       input.reread_word(ambiguity, edit budget) else continue
     } else {
@@ -82,4 +117,18 @@ pub fn parse(
 
   warnings.sort_by(warning => warning.span.start)
   Reading { echo: tree.echo(), tree, warnings }
+}
+
+spec fn Warning.is_sound(self, input: Input) -> Bool {
+  input.allows(@other_tree) and @other_echo == @other_tree.echo()
+}
+
+spec fn Warning.is_about(self, ambiguity: Ambiguity) -> Bool {
+  @question == ambiguity.question and @span == ambiguity.span
+}
+
+spec fn warns_of(warnings: [Warning], ambiguity: Ambiguity, other_tree: Expr) -> Bool {
+  any warning in warnings {
+    warning.is_about(ambiguity) and warning.other_tree == other_tree
+  }
 }

@@ -65,6 +65,11 @@ pub data Ambiguity { question: Question, span: Span }
 // about words, whose positions can depend on each other's answers.
 pub type Overruled = nothing | position(Int) | all_of(List<Ambiguity>)
 
+// Overrules just this question, which is at `index` in `asked`.
+pub spec fn Ambiguity.alone(self, index: Int) -> Overruled {
+  if @is_about_word() { :all_of([self]) } else { :position(index) }
+}
+
 // The parser can only learn a convention by asking a referee, which records the question. So no
 // grouping can depend on a convention unnoticed.
 pub type Referee {

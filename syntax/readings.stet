@@ -6,6 +6,7 @@ import ./grammar
 import ./names as naming { Names }
 import ./pairing
 import ./refusal as refusing { Refusal }
+import ./rules
 import ./tokens as scanning { Token, scan }
 
 // A formula, and all that the caller has said about how to read it.
@@ -13,11 +14,22 @@ pub data Input { formula: Str, names: read Names, conventions: Conventions }
 
 pub data Parsed { tree: Expr, asked: List<Ambiguity> }
 
+// The tree cuts up no declared name, multiplies no adjacent numbers, and drops or moves nothing.
+// It's also short enough to recurse over.
+pub spec fn Input.allows(self, tree: Expr) -> Bool {
+  rules.is_reading_of(tree, @formula, @names) and tree.fits(200)
+}
+
 pub fn Input.parse(self, overruled: Overruled) -> Parsed fails Refusal {
+  claim if succeeds { @allows(result.tree) }
+
   var referee = Referee(@conventions, overruled)
   var tokens = scan(@formula, @names, edit referee)
   pairing.pair(edit tokens, edit referee)
   tree = grammar.group(tokens, @names, edit referee)
+  prove rules.spells(tokens, @formula, @formula.size, @names)
+  prove rules.keeps_names_whole(tokens, @formula, @names)
+  prove rules.accounts_for(tokens, tree, @formula, @names)
   Parsed { tree, asked: referee.asked }
 }
 
@@ -29,8 +41,14 @@ pub data Budget { limit: Size, spent: Size = 0 }
 // In acosh^acosh2, the first word can only end in cosh if the second starts with a. This is none if
 // no answers will do, as when "acosh" would end the formula with a function.
 pub fn Input.reread_word(self, ambiguity: Ambiguity, edit budget: Budget) -> Expr? fails Refusal {
+  claim if succeeds and result is some(tree) { @allows(tree) }
+  claim if @parse(:all_of([ambiguity])) returns alone { succeeds and result == alone.tree }
+
   var tries: List<List<Ambiguity>> = [[ambiguity]], next = 0
   while next < tries.size {
+    invariant tries.first() == [ambiguity]
+    invariant next == 0 or not (@parse(:all_of([ambiguity])) returns _)
+
     changed = tries[next]
     next += 1
     return @parse(:all_of(changed)).tree catch refusal {

@@ -4,6 +4,21 @@ import ./expr { Expr, Operator }
 import ./names as naming { Names, char_at }
 import ./tokens as scanning { Kind, Token }
 
+// The tree comes from the formula, by way of tokens that keep the rules below.
+pub spec fn is_reading_of(tree: Expr, formula: Str, names: Names) -> Bool {
+  opaque
+
+  any tokens: List<Token> { accounts_for(tokens, tree, formula, names) }
+}
+
+pub spec fn accounts_for(tokens: [Token], tree: Expr, formula: Str, names: Names) -> Bool {
+  spells(tokens, formula, formula.size, names)
+    and is_terminated(tokens)
+    and keeps_names_whole(tokens, formula, names)
+    and keeps_numbers_apart(tokens)
+    and keeps_order(tree, tokens)
+}
+
 // The tokens are the text up to `end`, in order, with only spaces left out. A superscript shares
 // its place with the power sign before it.
 pub spec fn spells(tokens: [Token], formula: Str, end: Int, names: Names) -> Bool {
