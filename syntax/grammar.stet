@@ -47,7 +47,7 @@ spec fn Parser.kept_numbers_apart(self, from: Int) -> Bool {
 
 // The marks have grown by just those of the tokens that were read since `from`.
 spec fn Parser.has_added(self, before: [Mark], after: [Mark], from: Int) -> Bool {
-  rules.raises_function(@tokens) or after == before + rules.typed_marks(@tokens, from, @at)
+  rules.marks_agree(@tokens, after, before + rules.typed_marks(@tokens, from, @at))
 }
 
 spec fn Parser.has_read(self, tree: Expr, from: Int) -> Bool {

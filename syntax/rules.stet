@@ -132,13 +132,21 @@ pub spec type Mark =
   | slash
   | bar
 
-// The tree has the tokens' marks, in their order, and no others. This leaves out any formula with a
-// power on a function's name, which moves, as in sin^2 x.
+// The tree has the tokens' marks, in their order, and no others.
 pub spec fn keeps_order(tree: Expr, tokens: [Token]) -> Bool {
-  raises_function(tokens) or tree_marks(tree) == typed_marks(tokens, 0, tokens.size)
+  marks_agree(tokens, tree_marks(tree), typed_marks(tokens, 0, tokens.size))
 }
 
-pub spec fn raises_function(tokens: [Token]) -> Bool {
+// A power on a function's name moves behind the argument, and cos^-1 becomes another function. So
+// if the tokens have such a power, this only counts the marks that it can't replace.
+pub spec fn marks_agree(tokens: [Token], found: [Mark], typed: [Mark]) -> Bool {
+  if not raises_function(tokens) { return found == typed }
+  every mark: Mark {
+    mark is :function(_) | :minus | :number("1") or found.count_of(mark) == typed.count_of(mark)
+  }
+}
+
+spec fn raises_function(tokens: [Token]) -> Bool {
   any at in 1..tokens.size {
     tokens[at - 1].kind is :function(_) and tokens[at].kind is :operator(:power)
   }
