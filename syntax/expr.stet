@@ -39,6 +39,8 @@ spec fn Expr.children(self) -> [Expr] {
 
 // This recurses no deeper than `levels`, however tall the tree is.
 internal fn Expr.is_within(self, levels: Size) -> Bool {
+  decreases levels
+
   claim result == @fits(levels)
 
   if levels == 0 { return false }

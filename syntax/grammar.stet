@@ -1,5 +1,7 @@
 // Groups tokens into a tree, by recursive descent.
 
+must only panic explicitly
+
 import ./conventions { Question, Referee }
 import ./expr { Expr, Operator, max_height }
 import ./names as naming { Function, Names }
@@ -11,6 +13,7 @@ import ./tokens as scanning { Kind, Token }
 pub fn group(tokens: [Token], names: Names, edit referee: Referee) -> Expr fails Refusal {
   proved require is_terminated(tokens)
 
+  claim terminates
   claim if succeeds { result.fits(max_height) }
   claim if succeeds { keeps_numbers_apart(tokens) }
   claim if succeeds { rules.keeps_order(result, tokens) }
@@ -22,7 +25,10 @@ pub fn group(tokens: [Token], names: Names, edit referee: Referee) -> Expr fails
 
   var parser = Parser { tokens, names, at: 0, referee }
   tree = parser.sum() catch TooDeep(_) { fail too_deep }
-  parser.close(:end)
+  if parser.next() is not :end {
+    fail Refusal { problem: :misplaced_symbol, span: parser.span() }
+  }
+
   if not tree.is_within(max_height) { fail too_deep }
 
   referee = take parser.referee
@@ -30,10 +36,8 @@ pub fn group(tokens: [Token], names: Names, edit referee: Referee) -> Expr fails
 }
 
 type Parser { tokens: [Token], names: read Names, at: Size, referee: Referee }
+  claim is_terminated(@tokens) and @at < @tokens.size
   claim every method { identical(@tokens, old @tokens) and @at >= old @at }
-  claim every method {
-    if succeeds and old @at <= @tokens.size { @at <= @tokens.size }
-  }
   // Whoever calls a method answers for the first token that it reads.
   claim every method {
     if succeeds {
@@ -51,7 +55,7 @@ spec fn Parser.has_added(self, before: [Mark], after: [Mark], from: Int) -> Bool
 }
 
 spec fn Parser.has_read(self, tree: Expr, from: Int) -> Bool {
-  @has_added([], tree_marks(tree), from)
+  @at > from and @has_added([], tree_marks(tree), from)
 }
 
 spec fn Parser.has_extended(self, left: Expr, tree: Expr, from: Int) -> Bool {
@@ -65,6 +69,8 @@ fn Parser.span(self) -> Span { @tokens[@at].span }
 fn Parser.ask(edit self, question: Question) -> Bool { @referee.ask(question, @span()) }
 
 fn Parser.eat(edit self, kind: Kind) -> Bool {
+  proved require kind is not :end
+
   if @next() != kind { return false }
   @at += 1
   true
@@ -75,6 +81,8 @@ fn Parser.eat_sign(edit self) -> Operator? {
 }
 
 fn Parser.close(edit self, closing: Kind) {
+  proved require closing is not :end
+
   if not @eat(closing) { fail Refusal { problem: :misplaced_symbol, span: @span() } }
 }
 
@@ -84,6 +92,7 @@ fn Parser.sum(edit self) -> Expr {
 
   var tree = @term()
   while @eat_sign() is some(operator) {
+    decreases @tokens.size - @at
     invariant @has_read(tree, old @at)
 
     tree = :binary(operator, tree, @term())
@@ -97,6 +106,7 @@ fn Parser.term(edit self) -> Expr {
 
   var tree = @factor()
   while @continues_term() {
+    decreases @tokens.size - @at
     invariant @has_read(tree, old @at)
 
     tree = @extend(tree, divisor_takes_calls: true)
@@ -112,7 +122,9 @@ fn Parser.continues_term(self) -> Bool {
 // Multiplies or divides by whatever comes next in a term. Inside a bare argument, a divisor leaves
 // the next function alone, since another convention says whether the argument includes that.
 fn Parser.extend(edit self, take left: Expr, divisor_takes_calls: Bool) -> Expr {
-  claim if succeeds { @has_extended(left, result, old @at) }
+  proved require @at > 0
+
+  claim if succeeds { @at > old @at and @has_extended(left, result, old @at) }
   claim if succeeds { @kept_numbers_apart(old @at) }
 
   if @eat(:operator(:multiply)) { return :binary(:multiply, left, @factor()) }
@@ -125,7 +137,9 @@ fn Parser.extend(edit self, take left: Expr, divisor_takes_calls: Bool) -> Expr 
 
 // Every multiplication that isn't written is inserted here.
 fn Parser.implied_product(edit self, take left: Expr) -> Expr {
-  claim if succeeds { @has_extended(left, result, old @at) }
+  proved require @at > 0
+
+  claim if succeeds { @at > old @at and @has_extended(left, result, old @at) }
   claim if succeeds { @kept_numbers_apart(old @at) }
 
   previous = @tokens[@at - 1]
@@ -143,6 +157,7 @@ fn Parser.operand(edit self, question: Question, takes_calls: Bool) -> Expr {
   var tree = @factor()
   if @has_implied_factor(takes_calls) and @ask(question) {
     while @has_implied_factor(takes_calls) {
+      decreases @tokens.size - @at
       invariant @has_read(tree, old @at)
 
       tree = @implied_product(tree)
@@ -183,6 +198,8 @@ fn Parser.scale(edit self, take number: Expr) -> Expr {
 
 // Applies the exponent that comes next, if there is one.
 fn Parser.raise(edit self, take base: Expr) -> Expr {
+  proved require @at > 0
+
   claim if succeeds { @has_extended(base, result, old @at) }
   claim if succeeds { @kept_numbers_apart(old @at) }
 
@@ -193,6 +210,8 @@ fn Parser.raise(edit self, take base: Expr) -> Expr {
 
 // x2 and (x+1)2 are often what's left of a square after it's been pasted.
 fn Parser.has_trailing_number(self) -> Bool {
+  proved require @at > 0
+
   previous = @tokens[@at - 1]
   @next() is :number(_)
     and previous.span.end == @span().start
@@ -256,14 +275,15 @@ fn Parser.enclosed_list(edit self, closing: Kind) -> List<Expr> {
   proved require @at < @tokens.size and @next() is :open(_) and closing is :close(_)
 
   claim if succeeds {
-    @has_added([], result.flat_map(tree => tree_marks(tree)), old @at)
+    @at > old @at and @has_added([], result.flat_map(tree => tree_marks(tree)), old @at)
   }
 
   @at += 1
   var trees: List<Expr> = [@sum()]
   while @eat(:comma) {
+    decreases @tokens.size - @at
     invariant @has_added([], trees.flat_map(tree => tree_marks(tree)), old @at)
-    invariant old @at < @at <= @tokens.size
+    invariant old @at < @at
     invariant every at in old @at + 1..@at { not joins_numbers(@tokens, at) }
 
     prove @has_added([], trees.flat_map(tree => tree_marks(tree)), old @at)
@@ -319,6 +339,7 @@ fn Parser.bare_argument(edit self) -> Expr {
 
   var tree = @factor(), granted = List<Question>()
   while @continues_term() {
+    decreases @tokens.size - @at
     invariant @has_read(tree, old @at)
 
     // A question is asked once for each argument, so that sin 2xy has one warning.
