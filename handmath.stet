@@ -2,6 +2,8 @@
 
 pub module
 
+must only panic explicitly
+
 import ./syntax/conventions as settling { Ambiguity }
 import ./syntax/expr
 import ./syntax/names as naming
@@ -54,6 +56,8 @@ pub fn parse(
   max_ambiguities: Size = 100,
 ) -> Reading fails Refusal {
   spec given = Input { formula, names, conventions }
+
+  claim terminates
 
   // Every reading keeps the rules, and comes with its own echo.
   claim if succeeds {

@@ -1,12 +1,15 @@
 // Works out which bars may close and which may open, so that every bar ends up with a partner.
 // A depth is the number of bars that are open at some point.
 
+// No list has more items than this.
+pub const most_bars = 1 << 48
+
 // Bars with nothing between them. An absolute value can't be empty, so the ones that close come
 // first. They can only close after a value, and only open before one.
 pub data Run { size: Size, can_close: Bool, can_open: Bool } where size >= 1
 
 // Every second depth from `low` to `high`.
-pub data Depths { low: Int, high: Int } where 0 <= low <= high and (high - low) % 2 == 0
+pub data Depths { low: Size, high: Size } where low <= high and (high - low) % 2 == 0
 
 spec fn Depths.has(self, depth: Int) -> Bool { @low <= depth <= @high and (depth - @low) % 2 == 0 }
 
@@ -21,7 +24,7 @@ spec fn Run.leads_to(self, after: Depths, depth: Int, closes: Int) -> Bool {
 }
 
 // The fewest and the most bars that the run can close, or none if no number of them will do.
-pub fn Run.closings(self, after: Depths, depth: Int) -> (Int, Int)? {
+pub fn Run.closings(self, after: Depths, depth: Size) -> (Int, Int)? {
   claim every closes: Int {
     @leads_to(after, depth, closes) == (result is some((low, high)) and low <= closes <= high)
   }
@@ -38,6 +41,8 @@ pub fn Run.closings(self, after: Depths, depth: Int) -> (Int, Int)? {
 
 // The depths from which the run can reach one in `after`.
 pub fn Run.depths_before(self, after: Depths) -> Depths? {
+  proved require after.high + @size <= most_bars
+
   claim every depth: Size {
     (result is some(before) and before.has(depth)) == (@closings(after, depth) is not none)
   }

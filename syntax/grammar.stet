@@ -1,7 +1,5 @@
 // Groups tokens into a tree, by recursive descent.
 
-must only panic explicitly
-
 import ./conventions { Question, Referee }
 import ./expr { Expr, Operator, max_height }
 import ./names as naming { Function, Names }

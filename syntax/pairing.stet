@@ -1,6 +1,6 @@
 // Matches brackets, and decides whether each vertical bar opens or closes.
 
-import ./bar_depths { Depths, Run }
+import ./bar_depths { Depths, Run, most_bars }
 import ./conventions { Referee }
 import ./refusal { Refusal, Span }
 import ./tokens as scanning { Kind, Token }
@@ -16,17 +16,23 @@ pub fn pair(edit tokens: List<Token>, edit referee: Referee) {
   claim only_bars_differ(old tokens, tokens)
 
   var group = Group { opening: none }, enclosing = List<Group>(), is_after_value = false
+  var run_end = 0
   for at in 0..tokens.size {
     invariant only_bars_differ(old tokens, tokens)
     invariant are_bars(old tokens, group.runs)
       and every outer in enclosing { are_bars(old tokens, outer.runs) }
+    invariant 0 <= run_end <= tokens.size
+    invariant group.is_within(run_end, tokens)
+      and every outer in enclosing { outer.is_within(run_end, tokens) }
 
     token = tokens[at]
     unmatched = Refusal { problem: :unmatched_bracket, span: token.span }
     var value_start = at
     match token.kind {
-      :bar => if at == 0 or tokens[at - 1].kind is not :bar {
-        group.runs.push(run_at(tokens, at, is_after_value))
+      :bar => if at >= run_end {
+        placed = run_at(tokens, at, is_after_value)
+        run_end = at + placed.run.size
+        group.runs.push(placed)
       }
       :open(_) => enclosing.push(replace(edit group, Group { opening: at }))
       :close(bracket) => {
@@ -61,6 +67,8 @@ fn awaits_function_power(before: [Token]) -> Bool {
 }
 
 fn run_at(tokens: [Token], first: Size, is_after_value: Bool) -> PlacedRun {
+  proved require first < tokens.size and tokens[first].kind is :bar
+
   size =
     tokens[first..].find_where(token => token.kind is not :bar) else panic("the last token is :end")
   next = tokens[first + size].kind
@@ -74,7 +82,7 @@ fn run_at(tokens: [Token], first: Size, is_after_value: Bool) -> PlacedRun {
 }
 
 fn pair_bars(edit tokens: List<Token>, typed_runs: [PlacedRun], edit referee: Referee) {
-  proved require are_bars(tokens, typed_runs)
+  proved require are_bars(tokens, typed_runs) and bar_count(typed_runs) <= tokens.size
 
   claim only_bars_differ(old tokens, tokens)
 
@@ -82,6 +90,7 @@ fn pair_bars(edit tokens: List<Token>, typed_runs: [PlacedRun], edit referee: Re
   depths = workable_depths(runs)
   var depth = 0
   for index, placed in runs {
+    invariant 0 <= depth <= tokens.size
     invariant only_bars_differ(old tokens, tokens)
 
     (fewest, most) = placed.run.closings(depths[index], depth)
@@ -100,7 +109,9 @@ fn pair_bars(edit tokens: List<Token>, typed_runs: [PlacedRun], edit referee: Re
 // Nobody finds |+2| in the middle of |x|+2|y|. So bars between a value and a plus sign all close,
 // unless that leaves no way to pair them, as in 2|+3|.
 fn prefer_sums(runs: [PlacedRun]) -> List<PlacedRun> {
-  claim result.size == runs.size
+  proved require bar_count(runs) <= most_bars
+
+  claim result.size == runs.size and bar_count(result) == bar_count(runs)
   claim every at, placed in result {
     placed.first == runs[at].first and placed.run.size == runs[at].run.size
   }
@@ -116,8 +127,17 @@ fn prefer_sums(runs: [PlacedRun]) -> List<PlacedRun> {
 
 // For each run, finds the depths just after it from which all the later bars can be paired.
 fn workable_depths(runs: [PlacedRun]) -> List<Depths> {
+  proved require bar_count(runs) <= most_bars
+
+  claim if succeeds {
+    result.size == runs.size and every after in result { after.high <= bar_count(runs) }
+  }
+
   var depths = List<Depths>(), workable = Depths { low: 0, high: 0 }
-  for placed in reverse runs {
+  for at, placed in reverse runs {
+    invariant depths.size == runs.size - at and workable.high <= bar_count(runs[at..])
+    invariant every later in depths { later.high <= bar_count(runs) }
+
     depths.push(workable)
     workable = placed.run.depths_before(workable)
       else fail Refusal { problem: :unpaired_bar, span: placed.span }
@@ -145,4 +165,11 @@ spec fn are_bars(tokens: [Token], runs: [PlacedRun]) -> Bool {
       at < tokens.size and is_bar(tokens[at])
     }
   }
+}
+
+// This bounds every depth, so that none overflows.
+spec fn bar_count(runs: [PlacedRun]) -> Int { runs.sum(placed => placed.run.size) }
+
+spec fn Group.is_within(self, bars_seen: Int, tokens: [Token]) -> Bool {
+  bar_count(@runs) <= bars_seen and if @opening is some(at) { at < tokens.size }
 }

@@ -35,7 +35,7 @@ pub fn Input.parse(self, overruled: Overruled) -> Parsed fails Refusal {
 
 // Counts the combinations of answers that are tried, which a hostile formula could make
 // exponential.
-pub data Budget { limit: Size, spent: Size = 0 }
+pub data Budget { limit: Size, spent: Size = 0 } where spent <= limit
 
 // Changes the answer to a question about a word, and as few others as it takes to leave a formula.
 // In acosh^acosh2, the first word can only end in cosh if the second starts with a. This is none if
@@ -46,6 +46,7 @@ pub fn Input.reread_word(self, ambiguity: Ambiguity, edit budget: Budget) -> Exp
 
   var tries: List<List<Ambiguity>> = [[ambiguity]], next = 0
   while next < tries.size {
+    decreases tries.size - next + budget.limit - budget.spent
     invariant tries.first() == [ambiguity]
     invariant next == 0 or not (@parse(:all_of([ambiguity])) returns _)
 
@@ -90,6 +91,8 @@ fn Input.suspects(self, changed: List<Ambiguity>, refusal: Refusal) -> List<Ambi
 // to close. Or a power that has to be one plain value, as in sin^-2e3 or sin^cos x, meets a
 // function or a power of ten.
 fn culprits(tokens: [Token], refusal: Refusal) -> List<Token> {
+  proved require rules.is_terminated(tokens)
+
   if refusal.problem is :unpaired_bar {
     var functions = List<Token>()
     for at, token in tokens {

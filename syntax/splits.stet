@@ -4,7 +4,7 @@
 
 // Takes the longest piece that leaves a rest that can be split too, and so on from left to right.
 pub fn longest_first(ends: [List<Int>]) -> List<Int>? {
-  require points_forward(ends)
+  proved require points_forward(ends)
 
   claim (result is not none) == can_split(ends, 0)
   claim if result is some(cuts) { is_split(ends, cuts) and keeps_pieces_whole(ends, cuts) }
@@ -12,6 +12,7 @@ pub fn longest_first(ends: [List<Int>]) -> List<Int>? {
   best = best_ends(ends)
   var cuts: List<Int> = [0], at = 0
   while at < ends.size {
+    decreases ends.size - at
     invariant 0 <= at <= ends.size and cuts.first() == 0 and cuts.last() == at
     invariant every i in 1..cuts.size { is_best_piece(ends, cuts[i - 1], cuts[i]) }
     invariant every i in 0..cuts.size {
@@ -45,7 +46,7 @@ fn best_ends(ends: [List<Int>]) -> List<Int?> {
 
 // Does the same from right to left.
 pub fn longest_last(ends: [List<Int>]) -> List<Int>? {
-  require points_forward(ends)
+  proved require points_forward(ends)
 
   claim if result is some(cuts) { is_split(ends, cuts) and keeps_pieces_whole(ends, cuts) }
 
@@ -84,7 +85,7 @@ fn mirrored(ends: [List<Int>]) -> List<List<Int>> {
   mirror
 }
 
-fn points_forward(ends: [List<Int>]) -> Bool {
+pub spec fn points_forward(ends: [List<Int>]) -> Bool {
   every start, choices in ends { choices.all(end => start < end <= ends.size) }
 }
 

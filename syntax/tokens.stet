@@ -63,6 +63,7 @@ pub fn scan(formula: Str, names: Names, edit referee: Referee) -> List<Token> {
 
   var scanner = Scanner { formula, names, at: 0, tokens: [] }
   while scanner.next_char() is some(c) {
+    decreases formula.size - scanner.at
     invariant scanner.formula == formula and identical(scanner.names, names)
     invariant scanner.has_cut_no_name() and scanner.is_faithful()
 
@@ -76,6 +77,7 @@ pub fn scan(formula: Str, names: Names, edit referee: Referee) -> List<Token> {
 }
 
 type Scanner { formula: Str, names: read Names, at: Size, tokens: List<Token> }
+  claim @formula.is_boundary(@at)
   claim every token in @tokens { token.kind is not :end }
   claim every method except [emit] {
     if succeeds and (old self).is_faithful() { @is_faithful() }
@@ -100,7 +102,11 @@ fn Scanner.next_char(self) -> Char? {
   rest.next_char()
 }
 
-fn Scanner.span(self, size: Int) -> Span { Span { start: @at, end: @at + size } }
+fn Scanner.span(self, size: Int) -> Span {
+  proved require size >= 0 and @formula.is_boundary(@at + size)
+
+  Span { start: @at, end: @at + size }
+}
 
 fn Scanner.emit(edit self, take kind: Kind, size: Int) {
   proved require kind is not :end
@@ -115,8 +121,9 @@ fn Scanner.emit(edit self, take kind: Kind, size: Int) {
 fn Scanner.read_from(edit self, first: Char, edit referee: Referee) {
   proved require char_at(@formula, @at) == first and @has_cut_no_name()
 
-  claim if succeeds { @has_cut_no_name() }
+  claim if succeeds { @at > old @at and @has_cut_no_name() }
 
+  proof char_ends_at_boundary(@formula, @at, first)
   prove every end: Int {
     if is_name_at(@formula, @names, @at, end) {
       naming.starts_name(first) and first is not '0'..='9' | '.'
@@ -163,6 +170,10 @@ fn Scanner.read_superscript(edit self) {
   }
 
   is_negative = @rest().starts_with("⁻")
+  prove if is_negative { @formula.is_boundary(@at + "⁻".size) } by {
+    char_ends_at_boundary(@formula, @at, '⁻')
+  }
+
   var size = if is_negative { "⁻".size } else { 0 }, rest = @rest()[size..], digits = ""
   while rest.next_char() is some(c) and superscript_digit(c) is some(digit) {
     invariant size >= digits.size
@@ -204,9 +215,10 @@ fn superscript_digit(c: Char) -> Int? {
 
 // A word is a run of names and numbers with nothing between them, such as "xsin2y".
 fn Scanner.read_word(edit self, edit referee: Referee) {
+  proved require char_at(@formula, @at) is some(c) and naming.starts_name(c)
   proved require @has_cut_no_name()
 
-  claim if succeeds { @has_cut_no_name() }
+  claim if succeeds { @at > old @at and @has_cut_no_name() }
 
   spec origin = @at
   spec first = @tokens.size
@@ -226,7 +238,10 @@ fn Scanner.read_word(edit self, edit referee: Referee) {
   for start in 0..word.size {
     invariant lists_pieces(ends, word, @names)
 
-    if is_e_notation(@formula, @at + start) { ends[start].push(start + 1) }
+    if is_e_notation(@formula, @at + start) {
+      prove word[start] < 128 and word.is_boundary(start + 1)
+      ends[start].push(start + 1)
+    }
   }
 
   cuts = choose_split(ends, @span(word.size), edit referee)
@@ -288,6 +303,8 @@ fn Scanner.read_piece(edit self, piece: Str, edit referee: Referee) {
 
 // Says whether there's an e at this position, between a digit and a whole number.
 fn is_e_notation(formula: Str, at: Int) -> Bool {
+  proved require at < formula.size
+
   if not (at > 0 and formula[at - 1].is_digit() and formula[at] is 'e' | 'E') { return false }
 
   var past_first = formula[at + 1..]
@@ -298,6 +315,8 @@ fn is_e_notation(formula: Str, at: Int) -> Bool {
 }
 
 fn choose_split(ends: [List<Int>], span: Span, edit referee: Referee) -> List<Int>? {
+  proved require splits.points_forward(ends)
+
   from_left = try splits.longest_first(ends)
   from_right = splits.longest_last(ends) else panic("a word that splits does so from either end")
   if from_left != from_right and referee.ask(:overlapping_names, span) {
@@ -345,6 +364,8 @@ fn piece_ends(word: Str, names: Names) -> List<List<Int>> {
 }
 
 fn name_ends(word: Str, names: Names, start: Size) -> List<Int> {
+  proved require word.is_boundary(start)
+
   claim every end: Int {
     result.has(end) == (names.has_at(word, start, end) and can_cut(word, end))
   }
@@ -368,6 +389,7 @@ spec fn lists_ends(listed: [Int], word: Str, names: Names, start: Int) -> Bool {
   (every end: Int {
     if is_name_at(word, names, start, end) { listed.has(end) }
   })
+    and listed.all(end => start < end and word.is_boundary(end))
     and if word.get(start) is some(byte) and numeric.has(byte) {
       every end in listed { end == word.skip(start, numeric) }
     }
@@ -402,9 +424,16 @@ proof fn symbol_is_spelled(formula: Str, names: Names, at: Size, c: Char, kind: 
 
   claim formula.slice(at, at + c.utf8_size()) is some(text) and rules.means(text, kind, names)
 
+  char_ends_at_boundary(formula, at, c)
+}
+
+proof fn char_ends_at_boundary(formula: Str, at: Size, c: Char) {
+  require char_at(formula, at) == c
+
+  claim formula.is_boundary(at + c.utf8_size())
+
   prove c.utf8_size() == utf8_width(formula[at])
 
   utf8_chars_cut(formula, at)
   utf8_rest(formula.bytes[at..])
-  prove formula.is_boundary(at + c.utf8_size())
 }
