@@ -11,16 +11,20 @@ pub data Run { size: Size, can_close: Bool, can_open: Bool } where size >= 1
 // Every second depth from `low` to `high`.
 pub data Depths { low: Size, high: Size } where low <= high and (high - low) % 2 == 0
 
-spec fn Depths.has(self, depth: Int) -> Bool { @low <= depth <= @high and (depth - @low) % 2 == 0 }
+pub spec fn Depths.has(self, depth: Int) -> Bool {
+  @low <= depth <= @high and (depth - @low) % 2 == 0
+}
 
-// At this depth, the run can close this many bars and open the rest, to reach a depth in `after`.
-spec fn Run.leads_to(self, after: Depths, depth: Int, closes: Int) -> Bool {
-  opens = @size - closes
-  0 <= closes <= depth
-    and opens >= 0
+// At this depth, the run can close this many bars and open the rest.
+pub spec fn Run.allows(self, depth: Int, closes: Int) -> Bool {
+  0 <= closes <= min(depth, @size)
     and (@can_close or closes == 0)
-    and (@can_open or opens == 0)
-    and after.has(depth - closes + opens)
+    and (@can_open or closes == @size)
+}
+
+// Doing so reaches a depth in `after`.
+spec fn Run.leads_to(self, after: Depths, depth: Int, closes: Int) -> Bool {
+  @allows(depth, closes) and after.has(depth + @size - 2 * closes)
 }
 
 // The fewest and the most bars that the run can close, or none if no number of them will do.

@@ -84,15 +84,19 @@ fn run_at(tokens: [Token], first: Size, is_after_value: Bool) -> PlacedRun {
 fn pair_bars(edit tokens: List<Token>, typed_runs: [PlacedRun], edit referee: Referee) {
   proved require are_bars(tokens, typed_runs) and bar_count(typed_runs) <= tokens.size
 
+  // Bars that can be paired are paired.
+  claim if can_pair(typed_runs, 0, 0) { succeeds }
+  claim never panics
   claim only_bars_differ(old tokens, tokens)
 
   runs = prefer_sums(typed_runs)
   depths = workable_depths(runs)
   var depth = 0
   for index, placed in runs {
-    invariant 0 <= depth <= tokens.size
+    invariant 0 <= depth <= tokens.size and can_pair(runs, index, depth)
     invariant only_bars_differ(old tokens, tokens)
 
+    proof one_run_on(runs, index, depths[index], depth)
     (fewest, most) = placed.run.closings(depths[index], depth)
       else panic("every depth that's reached was found to be workable")
     closes = if fewest < most and referee.ask(:bars, placed.span) { fewest } else { most }
@@ -111,6 +115,7 @@ fn pair_bars(edit tokens: List<Token>, typed_runs: [PlacedRun], edit referee: Re
 fn prefer_sums(runs: [PlacedRun]) -> List<PlacedRun> {
   proved require bar_count(runs) <= most_bars
 
+  claim if can_pair(runs, 0, 0) { can_pair(result, 0, 0) }
   claim result.size == runs.size and bar_count(result) == bar_count(runs)
   claim every at, placed in result {
     placed.first == runs[at].first and placed.run.size == runs[at].run.size
@@ -133,11 +138,20 @@ fn workable_depths(runs: [PlacedRun]) -> List<Depths> {
     result.size == runs.size and every after in result { after.high <= bar_count(runs) }
   }
 
+  claim succeeds == can_pair(runs, 0, 0)
+  claim if succeeds {
+    every at, after in result { are_workable(after, runs, at + 1) }
+  }
+
   var depths = List<Depths>(), workable = Depths { low: 0, high: 0 }
   for at, placed in reverse runs {
     invariant depths.size == runs.size - at and workable.high <= bar_count(runs[at..])
     invariant every later in depths { later.high <= bar_count(runs) }
 
+    invariant are_workable(workable, runs, at)
+    invariant every back, later in depths { are_workable(later, runs, runs.size - back) }
+
+    proof one_run_back(runs, at, workable)
     depths.push(workable)
     workable = placed.run.depths_before(workable)
       else fail Refusal { problem: :unpaired_bar, span: placed.span }
@@ -172,4 +186,61 @@ spec fn bar_count(runs: [PlacedRun]) -> Int { runs.sum(placed => placed.run.size
 
 spec fn Group.is_within(self, bars_seen: Int, tokens: [Token]) -> Bool {
   bar_count(@runs) <= bars_seen and if @opening is some(at) { at < tokens.size }
+}
+
+// There's a way to open and close the runs from `at` on that leaves no bar open.
+spec fn can_pair(runs: [PlacedRun], at: Int, depth: Int) -> Bool {
+  decreases runs.size - at
+
+  run = runs.get(at)?.run else return depth == 0
+  any closes in 0..=run.size {
+    run.allows(depth, closes) and can_pair(runs, at + 1, depth + run.size - 2 * closes)
+  }
+}
+
+// Unlike an Int in a claim, this has no limit.
+spec data AnyDepth { count: Int }
+
+spec fn are_workable(depths: Depths, runs: [PlacedRun], at: Int) -> Bool {
+  every depth: AnyDepth { depths.has(depth.count) == can_pair(runs, at, depth.count) }
+}
+
+proof fn one_run_on(runs: [PlacedRun], at: Size, after: Depths, depth: Size) {
+  require at < runs.size, are_workable(after, runs, at + 1)
+
+  claim can_pair(runs, at, depth) == (runs[at].run.closings(after, depth) is not none)
+
+  if runs[at].run.closings(after, depth) is some((closes, _)) {
+    prove runs[at].run.allows(depth, closes) and after.has(depth + runs[at].run.size - 2 * closes)
+    prove can_pair(runs, at + 1, depth + runs[at].run.size - 2 * closes)
+  }
+}
+
+proof fn one_run_back(runs: [PlacedRun], at: Size, after: Depths) {
+  require at < runs.size,
+    are_workable(after, runs, at + 1),
+    after.high + runs[at].run.size <= most_bars
+
+  claim if runs[at].run.depths_before(after) is some(before) {
+    are_workable(before, runs, at)
+  } else {
+    not can_pair(runs, 0, 0)
+  }
+
+  found = runs[at].run.depths_before(after)
+  prove every depth: AnyDepth {
+    can_pair(runs, at, depth.count) == (found is some(before) and before.has(depth.count))
+  } by {
+    if 0 <= depth.count <= most_bars { one_run_on(runs, at, after, depth.count) }
+  }
+
+  if found is none { dead_end(runs, at) }
+}
+
+proof fn dead_end(runs: [PlacedRun], at: Size) {
+  require at <= runs.size, every depth: AnyDepth { not can_pair(runs, at, depth.count) }
+
+  claim not can_pair(runs, 0, 0)
+
+  if at > 0 { dead_end(runs, at - 1) }
 }
