@@ -95,3 +95,8 @@ pub fn Referee.ask(edit self, question: Question, span: Span) -> Bool {
   @asked.push(ambiguity)
   @conventions.says_yes(question) != is_overruled
 }
+
+// As many questions have been added to this referee's record as were put to any referee.
+pub spec fn Referee.has_noted_all(self, before: Referee) -> Bool {
+  @asked.size == before.asked.size + Referee.ask.calls.size
+}

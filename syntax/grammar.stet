@@ -12,6 +12,7 @@ pub fn group(tokens: [Token], names: Names, edit referee: Referee) -> Expr fails
   proved require is_terminated(tokens)
 
   claim terminates
+  claim if succeeds { referee.has_noted_all(old referee) }
   claim if succeeds { result.fits(max_height) }
   claim if succeeds { keeps_numbers_apart(tokens) }
   claim if succeeds { rules.keeps_order(result, tokens) }
@@ -36,6 +37,7 @@ pub fn group(tokens: [Token], names: Names, edit referee: Referee) -> Expr fails
 type Parser { tokens: [Token], names: read Names, at: Size, referee: Referee }
   claim is_terminated(@tokens) and @at < @tokens.size
   claim every method { identical(@tokens, old @tokens) and @at >= old @at }
+  claim every method { @referee.has_noted_all(old @referee) }
   // Whoever calls a method answers for the first token that it reads.
   claim every method {
     if succeeds {

@@ -13,6 +13,7 @@ type PlacedRun { run: Run, first: Size, span: Span, is_before_plus: Bool }
 
 // Replaces every `:bar` with `:open_bar` or `:close_bar`.
 pub fn pair(edit tokens: List<Token>, edit referee: Referee) {
+  claim referee.has_noted_all(old referee)
   claim only_bars_differ(old tokens, tokens)
 
   var group = Group { opening: none }, enclosing = List<Group>(), is_after_value = false

@@ -23,6 +23,10 @@ pub spec fn Input.allows(self, tree: Expr) -> Bool {
 pub fn Input.parse(self, overruled: Overruled) -> Parsed fails Refusal {
   claim if succeeds { @allows(result.tree) }
 
+  // A convention is only consulted by asking a referee, and no question goes unrecorded.
+  claim never uses Conventions.says_yes except [Referee.ask]
+  claim if succeeds { result.asked.size == Referee.ask.calls.size }
+
   var referee = Referee(@conventions, overruled)
   var tokens = scan(@formula, @names, edit referee)
   pairing.pair(edit tokens, edit referee)

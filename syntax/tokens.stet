@@ -57,6 +57,7 @@ table symbol(c: Char) -> Kind? {
 }
 
 pub fn scan(formula: Str, names: Names, edit referee: Referee) -> List<Token> {
+  claim referee.has_noted_all(old referee)
   claim if succeeds { rules.is_terminated(result) }
   claim if succeeds { keeps_names_whole(result, formula, names) }
   claim if succeeds { rules.spells(result, formula, formula.size, names) }
@@ -121,6 +122,7 @@ fn Scanner.emit(edit self, take kind: Kind, size: Int) {
 fn Scanner.read_from(edit self, first: Char, edit referee: Referee) {
   proved require char_at(@formula, @at) == first and @has_cut_no_name()
 
+  claim referee.has_noted_all(old referee)
   claim if succeeds { @at > old @at and @has_cut_no_name() }
 
   proof char_ends_at_boundary(@formula, @at, first)
@@ -218,6 +220,7 @@ fn Scanner.read_word(edit self, edit referee: Referee) {
   proved require char_at(@formula, @at) is some(c) and naming.starts_name(c)
   proved require @has_cut_no_name()
 
+  claim referee.has_noted_all(old referee)
   claim if succeeds { @at > old @at and @has_cut_no_name() }
 
   spec origin = @at
@@ -278,6 +281,7 @@ fn Scanner.read_piece(edit self, piece: Str, edit referee: Referee) {
   proved require @formula.slice(@at, @at + piece.size) == piece and not piece.is_empty()
   proved require if numeric.has(piece[0]) { piece.bytes.all(byte => numeric.has(byte)) }
 
+  claim referee.has_noted_all(old referee)
   claim @formula == old @formula and identical(@names, old @names)
   claim if succeeds { @at == old @at + piece.size }
   claim if succeeds {
