@@ -1,6 +1,6 @@
 // Tries the rules in NOTES.md on many formulas, knowing nothing of how the parser works.
 
-import handmath { Expr, Names, Question, Reading }
+import handmath { Expr, Function, Names, Question, Reading }
 import random
 import ./choices { Choice, convention_count, conventions, is_set }
 import ./helpers { school_names }
@@ -24,6 +24,8 @@ fn check_rules(formula: Str, names: Names, choice: Choice, rival_choice: Choice)
     expect not formula[warning.span.start..warning.span.end].is_empty()
     check_echo(warning.other_echo, warning.other_tree, names, rival_choice)
   }
+
+  expect reading.warnings.map(warning => warning.span.start).is_sorted()
 
   // A rival who reads it differently has to disagree on a question that was warned about.
   for changed in Question.all.map(question => 1 << Int(question)) + [choice ^ rival_choice] {
@@ -95,6 +97,50 @@ test "the rules hold for informal formulas" (seed: Int) {
   ]
   for _ in 0..50 {
     formula = random_formula(edit rng, values, templates, 3)
+    check_rules(formula, names, rng.below(convention_count), rng.below(convention_count))
+  }
+}
+
+test "the rules hold whatever is declared, even names that look like parts of numbers" (seed: Int) {
+  set_time_limit(120s)
+  var rng = random.new(seed)
+  spellings = [
+    "e",
+    "E",
+    "e2",
+    "x",
+    "x2",
+    "x2e",
+    "ex",
+    "xe",
+    "θ",
+    "θ₁",
+    "xθ",
+    "f'",
+    "√",
+    "√e",
+    "x\u{304}",
+    "speed_of_light",
+  ]
+  var kinds = List.filled(4, List<Text>())
+  for name in spellings { kinds[rng.below(4)].push(name) }
+
+  // The fourth kind isn't declared.
+  names = Names(kinds[0], kinds[1], kinds[2].map(name => Function(name, inverse: kinds[2][0])))
+  values = kinds[0] + kinds[1] + kinds[2] + ["2", "2", "2e-1"]
+  templates = ["__", "__", "___", "_ _", "_-_", "_/_", "_^_", "_^-1_", "_²", "(_)", "|_|"]
+  for _ in 0..50 {
+    formula = random_formula(edit rng, values, templates, 2)
+    check_rules(formula, names, rng.below(convention_count), rng.below(convention_count))
+  }
+}
+
+test "the rules hold for any jumble of characters" (seed: Int) {
+  var rng = random.new(seed)
+  names = school_names()
+  chars = (`xxx22eE1.°√+-−*·/÷^()[]{}||,²⁻_'₁é≤😀 ` + "\u{a0}\u{304}\u{0}").char_list()
+  for _ in 0..200 {
+    formula = List.filled_by(rng.below(7), _ => "{chars[rng.below(chars.size)]}").join("")
     check_rules(formula, names, rng.below(convention_count), rng.below(convention_count))
   }
 }
