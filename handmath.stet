@@ -94,11 +94,6 @@ pub fn parse(
 
   var warnings = List<Warning>(), budget = Budget { limit: max_ambiguities }
   for index, ambiguity in asked {
-    invariant every warning in warnings { warning.is_sound(input) }
-    invariant every earlier in asked[..index] {
-      earlier.is_about_word() or warnings.any(warning => warning.is_about(earlier))
-    }
-
     invariant every at in 0..index {
       if input.parse(asked[at].alone(at)) returns other {
         warns_of(warnings, asked[at], other.tree)

@@ -107,7 +107,6 @@ fn Parser.term(edit self) -> Expr {
   var tree = @factor()
   while @continues_term() {
     decreases @tokens.size - @at
-    invariant @has_read(tree, old @at)
 
     tree = @extend(tree, divisor_takes_calls: true)
   }
@@ -158,7 +157,6 @@ fn Parser.operand(edit self, question: Question, takes_calls: Bool) -> Expr {
   if @has_implied_factor(takes_calls) and @ask(question) {
     while @has_implied_factor(takes_calls) {
       decreases @tokens.size - @at
-      invariant @has_read(tree, old @at)
 
       tree = @implied_product(tree)
     }
@@ -257,9 +255,7 @@ fn Parser.atom(edit self) -> Expr {
 }
 
 fn Parser.enclosed(edit self, closing: Kind) -> Expr {
-  proved require @at < @tokens.size
-    and @next() is :open(_) | :open_bar
-    and closing is :close(_) | :close_bar
+  proved require @next() is :open(_) | :open_bar and closing is :close(_) | :close_bar
 
   claim if succeeds {
     @at > old @at and @has_added([], tree_marks(result) + token_marks(closing), old @at + 1)
@@ -272,7 +268,7 @@ fn Parser.enclosed(edit self, closing: Kind) -> Expr {
 }
 
 fn Parser.enclosed_list(edit self, closing: Kind) -> List<Expr> {
-  proved require @at < @tokens.size and @next() is :open(_) and closing is :close(_)
+  proved require @next() is :open(_) and closing is :close(_)
 
   claim if succeeds {
     @at > old @at and @has_added([], result.flat_map(tree => tree_marks(tree)), old @at)
@@ -299,7 +295,7 @@ fn Parser.enclosed_list(edit self, closing: Kind) -> List<Expr> {
 }
 
 fn Parser.call(edit self, function: Function) -> Expr {
-  proved require @at < @tokens.size and @next() == :function(function)
+  proved require @next() == :function(function)
 
   claim if succeeds { @has_read(result, old @at) }
 
@@ -309,6 +305,10 @@ fn Parser.call(edit self, function: Function) -> Expr {
 
   // The power in sin^2x is one value, since what follows it is the argument.
   power = @signed_atom()
+
+  // The power moves behind the argument, so from here on marks are only counted.
+  prove rules.raises_function(@tokens)
+    and rules.typed_marks(@tokens, old @at, old @at + 2) == [Mark.function(function.name)]
   if power is not :negate(:number("1")) {
     return :binary(:power, @applied(function, name_span), power)
   }

@@ -64,9 +64,7 @@ pub proof fn declared_looks_like_name(names: Names, text: Str, start: Int, end: 
   claim looks_like_name(text, start, end)
 
   prove looks_like_name(text[start..end], 0, end - start)
-  prove every at in start..end { char_at(text, at) == char_at(text[start..end], at - start) } by {
-    char_in_slice(text, start, end, at)
-  }
+  prove every at in start..end { char_at(text, at) == char_at(text[start..end], at - start) }
 }
 
 pub proof fn char_in_slice(text: Str, start: Int, end: Int, at: Int) {
@@ -78,10 +76,7 @@ pub proof fn char_in_slice(text: Str, start: Int, end: Int, at: Int) {
 proof fn char_is_listed(text: Str, at: Int) {
   claim if char_at(text, at) is some(c) { utf8_chars(text).has(Int(c)) }
 
-  if char_at(text, at) is some(c) {
-    utf8_chars_cut(text, at)
-    prove utf8_chars(text.bytes[at..]).first() == Int(c)
-  }
+  if char_at(text, at) is some(c) { utf8_chars_cut(text, at) }
 }
 
 pub fn Names.new(variables: [Str] = [], constants: [Str] = [], functions: [Function] = []) -> Names
@@ -148,7 +143,6 @@ fn is_writable(name: Str) -> Bool {
   claim if result { looks_like_name(name, 0, name.size) }
 
   chars = name.char_list()
-  prove chars.first() == char_at(name, 0)
   prove every at in 0..name.size {
     if char_at(name, at) is some(c) { chars.has(c) }
   } by {

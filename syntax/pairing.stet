@@ -147,9 +147,7 @@ fn workable_depths(runs: [PlacedRun]) -> List<Depths> {
   var depths = List<Depths>(), workable = Depths { low: 0, high: 0 }
   for at, placed in reverse runs {
     invariant depths.size == runs.size - at and workable.high <= bar_count(runs[at..])
-    invariant every later in depths { later.high <= bar_count(runs) }
 
-    invariant are_workable(workable, runs, at)
     invariant every back, later in depths { are_workable(later, runs, runs.size - back) }
 
     proof one_run_back(runs, at, workable)
@@ -213,7 +211,6 @@ proof fn one_run_on(runs: [PlacedRun], at: Size, after: Depths, depth: Size) {
 
   if runs[at].run.closings(after, depth) is some((closes, _)) {
     prove runs[at].run.allows(depth, closes) and after.has(depth + runs[at].run.size - 2 * closes)
-    prove can_pair(runs, at + 1, depth + runs[at].run.size - 2 * closes)
   }
 }
 

@@ -51,7 +51,6 @@ pub fn Input.reread_word(self, ambiguity: Ambiguity, edit budget: Budget) -> Exp
   var tries: List<List<Ambiguity>> = [[ambiguity]], next = 0
   while next < tries.size {
     decreases tries.size - next + budget.limit - budget.spent
-    invariant tries.first() == [ambiguity]
     invariant next == 0 or not (@parse(:all_of([ambiguity])) returns _)
 
     changed = tries[next]

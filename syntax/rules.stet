@@ -146,7 +146,7 @@ pub spec fn marks_agree(tokens: [Token], found: [Mark], typed: [Mark]) -> Bool {
   }
 }
 
-spec fn raises_function(tokens: [Token]) -> Bool {
+pub spec fn raises_function(tokens: [Token]) -> Bool {
   any at in 1..tokens.size {
     tokens[at - 1].kind is :function(_) and tokens[at].kind is :operator(:power)
   }

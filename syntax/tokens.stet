@@ -65,7 +65,6 @@ pub fn scan(formula: Str, names: Names, edit referee: Referee) -> List<Token> {
   var scanner = Scanner { formula, names, at: 0, tokens: [] }
   while scanner.next_char() is some(c) {
     decreases formula.size - scanner.at
-    invariant scanner.formula == formula and identical(scanner.names, names)
     invariant scanner.has_cut_no_name() and scanner.is_faithful()
 
     scanner.read_from(c, edit referee)
@@ -205,7 +204,6 @@ fn Scanner.emit_superscript(edit self, take power: Expr, size: Int) {
   proved require @formula.slice(@at, @at + size) is some(text) and rules.is_raised(text, 0, size)
 
   @tokens.push(Token { kind: :operator(:power), span: @span(size) })
-  prove if (old self).is_faithful() { rules.spells(@tokens, @formula, @at + size, @names) }
   @emit(:superscript(power), size)
 }
 
@@ -414,9 +412,8 @@ proof fn name_stays_in_word(
 
   claim is_name_at(word, names, start - origin, end - origin)
 
+  // Each of a name's characters continues a word, and the one after the word doesn't.
   naming.declared_looks_like_name(names, formula, start, end)
-  prove end <= origin + word.size
-  prove word.bytes[start - origin..end - origin] == formula.bytes[start..end]
 }
 
 spec fn ends_word(text: [u8], at: Int) -> Bool {
