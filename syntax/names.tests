@@ -1,5 +1,5 @@
 test "a name may have digits, subscripts, primes and letters of any script" {
-  name = each("x", "x1", "v_max", "x₀", "f'", "θ", "x\u{304}", "∞")
+  name = each("x", "x1", "v_max", "x₀", "f'", "θ", "x\u{304}", "∞", "∛", "f′")
   expect Names([name]).meaning(name) is some(:variable)
 }
 

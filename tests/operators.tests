@@ -19,6 +19,7 @@ test refusal {
   "(a + (b)"  => "«(»a + (b): this bracket has no partner"
   "a)"        => "a«)»: this bracket has no partner"
   "(a]"       => "(a«]»: this bracket has no partner"
+  `[a}`       => `[a«}»: this bracket has no partner`
   "1,5"       => "1«,»5: this symbol can't be used here"
   "y = 2"     => `y «=» 2: "=" can't be used in a formula`
   "y\u{1b}"   => "y«\u{1b}»: U+001B can't be used in a formula"
@@ -72,6 +73,8 @@ test "deep nesting of any kind is refused before the stack runs out" {
 }
 
 test "a warning isn't dropped because its reading is too tall" {
+  expect echo("2e-3" + "+x".repeat(196)) succeeds
+  expect echo("2e-3" + "+x".repeat(197)) fails Refusal { problem: :too_deep, .. }
   expect echo("e²x²" + "+x".repeat(197)) succeeds
   expect refusal("e^2x²" + "+x".repeat(197))
     .ends_with("chains or nests more than 200 levels of operations")

@@ -2,6 +2,7 @@ import ./helpers { readings, refusal }
 
 test readings {
   "3x²y⁻¹⁰"           => ["((3 * (x ^ 2)) * (y ^ (-10)))"]
+  "x⁹⁸⁷⁶⁵⁴³²¹⁰"       => ["(x ^ 9876543210)"]
   "e^x²"              => ["(e ^ (x ^ 2))"]
   "|x²|³"             => ["(|(x ^ 2)| ^ 3)"]
   "sin²3 + cos⁻¹x"    => ["(((sin(3)) ^ 2) + acos(x))"]

@@ -15,6 +15,7 @@ test readings {
   "e^2x"        => ["((e ^ 2) * x)", "(e ^ (2 * x))"]
   "x^(n-1)y"    => ["((x ^ (n - 1)) * y)"]
   "x^2 sin(x)"  => ["((x ^ 2) * sin(x))"]
+  "e^2x ln y"   => ["(((e ^ 2) * x) * ln(y))", "((e ^ (2 * x)) * ln(y))"]
   "x^2/3"       => ["((x ^ 2) / 3)"]
 }
 

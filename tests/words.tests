@@ -28,6 +28,12 @@ test "a long name beats its parts, whatever kind of name it is" {
   expect reading.echo == echo and reading.warnings == []
 }
 
+test "a declared name beats a power of ten" {
+  conventions = Conventions { e_notation: each(handmath.ENotation.all) }
+  reading = handmath.parse("3e2", Names(["e", "e2"]), conventions)
+  expect reading.echo == "(3 * e2)" and reading.warnings == []
+}
+
 test "two words that can only split the other way together each get a warning" {
   expect readings("acosh^acosh2")[..3]
     == ["acos(h ^ acos(h * 2))", "(a * ((cosh(cosh(2))) ^ a))", "(acos(h ^ a) * cosh(2))"]
@@ -43,8 +49,19 @@ test "a word gets a warning if its other split needs an e to be read the other w
     == ["acos(h ^ (2 * (10 ^ (-3))))", "((a * ((cosh(e)) ^ 2)) - 3)", "(acos((h ^ 2) * e) - 3)"]
 }
 
+// From the left, "pqr" ends in a value and "uvw" in a function. From the right, they swap.
+fn opposed_names() -> Names {
+  Names(["p", "r", "uv", "vw", "x"], [], ["pq", "qr", "u", "w"].map(name => Function(name)))
+}
+
+test "no combination of words is tried twice" {
+  // The first word can't change, and there are 31 ways to change some of the others with it.
+  formula = "(|pqr|)" + "+uvw|x|".repeat(5)
+  expect handmath.parse(formula, opposed_names(), max_ambiguities: 31).warnings.size == 5
+}
+
 test "a word gets a warning if the bars only pair when a distant word changes with it" {
-  names = Names(["p", "r", "uv", "vw", "x"], [], ["pq", "qr", "u", "w"].map(name => Function(name)))
+  names = opposed_names()
   formula = "|pqr|x + uvw|x|"
   warnings = handmath.parse(formula, names).warnings
   expect warnings.map(warning => marked(formula, warning.span))
