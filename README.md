@@ -53,14 +53,22 @@ Each field of `Conventions` has a `Question` of the same name, so you can choose
 ## Limits
 - A tree may be 200 levels tall, so that it's safe to recurse over. Each term of a long sum adds a level.
 - A formula may have 100 ambiguities, unless you pass `parse` another `max_ambiguities`. Each costs one more parse and one more tree. `2xy + sin 3x` takes about 2 µs, but 100 KB with 100 warnings takes a second and up to 500 MB, so limit the length of what strangers send.
+- One word's other reading may need other words to change too, as in `acosh^acosh2`. Finding those may take up to `max_ambiguities` more parses in all, and past that the formula is refused.
 
 ## What's proved and what's tested
-Proved:
-- Given where the names and numbers lie in a word, a split covers the word with them, and no neighboring pieces could have been one. Splitting from the left finds a split whenever there is one. Finding where they lie is only tested.
-- For one group of adjacent bars, the parser finds exactly the ways to open and close them that leave a wanted number of bars open. Putting those together for a whole formula is only tested, against a search of all pairings.
+These are proved of `parse`, for its tree and for the other tree in each warning. syntax/rules.stet defines the terms.
+- **A declared name is never read as several shorter pieces,** unless it would end inside a number, as `log10` would in `log100`.
+- **No formula with two numbers side by side is accepted,** unless they're a function's power and its argument, as in `sin^2 3x`.
+- **Nothing is dropped, added or moved.** The tree has the numbers, names, minus signs, division signs and bars that were typed, in their order, and the `e` of a power of ten becomes `10`. If a formula has a power on a function's name, it's only proved that each appears as often as was typed, and that leaves out functions, minus signs and `1`, which `cos^-1` replaces. Plus signs, products, powers, brackets and the values of superscripts are only tested.
+- **No tree is over 200 levels tall,** and each comes with its own echo.
+
+Also proved:
+- **Each question that a convention answers is recorded, and gets a warning with the tree that the other answer gives.** The exception is a question about a word's letters, when changing that answer alone leaves no formula. Finding other words to change with it is only tested, against trying every set of answers. That the parser asks wherever it should is only tested too.
+- **Bars that can be paired are paired,** given which of them have a value before or after, and which share a pair of brackets. Working that out, and which pairing is chosen, are only tested, against a search of all pairings.
+- **`parse` always ends, and no index or sum in it can fail.** The stack's depth, overflow of counters, and four assumptions that are written as `panic` calls are checked at run time. A fifth `panic`, in the pairing of bars, is proved to be out of reach.
 
 Only tested, on examples and on generated formulas, trees and names:
+- A sound formula is accepted, and is grouped as this page says. Each convention for a product, an argument or a power is tried with every kind of value around it.
 - The echo parses to the same tree, with no warnings, under all 1,024 combinations of conventions.
 - If two conventions give different trees, there's a warning, and it shows the other reading.
-- Adjacent numbers are refused, and no part of a formula is dropped or moved.
-- Bad or deeply nested input is refused without a crash. Indexes and sums that the compiler can't prove safe are checked at run time.
+- A refusal says where the trouble is, and deep nesting is refused before the stack runs out.
