@@ -25,3 +25,8 @@ test refusal {
   "sin^2"    => "sin^2«»: a value is missing"
   "sin^|n|x" => "sin^«|»n|x: this symbol can't be used here"
 }
+
+test "a power after a call's brackets applies after the one on its name" {
+  expect readings("sin²(x)^0.5") == ["(((sin(x)) ^ 2) ^ 0.5)", "((sin(x ^ 0.5)) ^ 2)"]
+  expect readings("sin^2(x)3") == ["(((sin(x)) ^ 2) * 3)", "(((sin(x)) ^ 2) ^ 3)"]
+}
