@@ -1,4 +1,6 @@
-import ./helpers { readings, refusal }
+import handmath { Conventions }
+import ./choices { Choice, conventions }
+import ./helpers { readings, refusal, school_names }
 
 test readings {
   "3x²y⁻¹⁰"           => ["((3 * (x ^ 2)) * (y ^ (-10)))"]
@@ -29,4 +31,24 @@ test refusal {
 test "a power after a call's brackets applies after the one on its name" {
   expect readings("sin²(x)^0.5") == ["(((sin(x)) ^ 2) ^ 0.5)", "((sin(x ^ 0.5)) ^ 2)"]
   expect readings("sin^2(x)3") == ["(((sin(x)) ^ 2) * 3)", "(((sin(x)) ^ 2) ^ 3)"]
+}
+
+// The echo and the other readings, apart from those that move a power into or out of a call.
+fn readings_of_call(formula: Str, chosen: Conventions) -> List<Text> {
+  reading = handmath.parse(formula, school_names(), chosen)
+  others = reading.warnings.filter(warning => warning.question != :call_power)
+  [reading.echo] + others.map(warning => warning.other_echo)
+}
+
+test "whatever follows a call's brackets treats the whole call as one value" (choice: Choice) {
+  of_result = Conventions { ..conventions(choice), call_power: :of_result }
+  for template in ["cos_(x)", "cos_[x+1]", "max_(x, y)"] {
+    for power in ["", "²", "^2", "^-2", "**n", "^(n+1)"] {
+      call = template.replace("_", power)
+      for rest in ["^0.5", "³", "^-y", "^(1/3)", "^3y", "^3^4", "3", "3y", " 3", "y", "/3", "+1"] {
+        expect (call + rest, readings_of_call(call + rest, of_result))
+          == (call + rest, readings_of_call("({call}){rest}", of_result))
+      }
+    }
+  }
 }
