@@ -27,6 +27,7 @@
 - Bars aren't a function's brackets, so `ln|x|y` has a bare argument. They pair only within one pair of brackets and one argument.
 - A bar between a value and a plus sign closes, so `|x|+2|y|` has no warning, and `|x|-2|y|` has one. If the bars couldn't then be paired, as in `2|+3|`, any such bar in the same brackets may open.
 - A power on a function's name is one number, name or bracketed formula, with an optional sign. Only `-1`, spelled so, means the inverse.
+- That power applies before one that follows the call's brackets, so `sin²(x)^0.5` is the root of a square.
 - A declared name beats a power of ten, so with `e2` declared, `3e2` is `3 * e2`.
 - If `e` or `E` isn't declared, `2e-3` or `2E-3` is a power of ten, with no warning. Its tree is `2 * 10^-3`.
 - `.5` becomes `0.5`, and `5.` is refused. A comma only separates arguments.

@@ -309,9 +309,7 @@ fn Parser.call(edit self, function: Function) -> Expr {
   // The power moves behind the argument, so from here on marks are only counted.
   prove rules.raises_function(@tokens)
     and rules.typed_marks(@tokens, old @at, old @at + 2) == [Mark.function(function.name)]
-  if power is not :negate(:number("1")) {
-    return :binary(:power, @applied(function, name_span), power)
-  }
+  if power is not :negate(:number("1")) { return @applied(function, name_span, power) }
 
   // Few people mean 1/sin x by sin^-1 x, so that's no fallback for a missing inverse.
   span = name_span.through(@tokens[@at - 1].span)
@@ -319,19 +317,30 @@ fn Parser.call(edit self, function: Function) -> Expr {
   @applied(@names.function(inverse) else panic("Names.new checks each inverse"), span)
 }
 
-fn Parser.applied(edit self, function: Function, name_span: Span) -> Expr {
+// The power on the name is part of the call, so sin²(x)^0.5 is the root of a square.
+fn Parser.applied(
+  edit self,
+  function: Function,
+  name_span: Span,
+  take name_power: Expr? = none,
+) -> Expr {
+  proved require name_power is none or rules.raises_function(@tokens)
+
+  spec power_marks = if (old name_power) is some(power) { tree_marks(power) } else { [] }
+
   claim if succeeds {
-    @has_added([:function(function.name)], tree_marks(result), old @at)
+    @has_added([Mark.function(function.name)] + power_marks, tree_marks(result), old @at)
   }
 
-  :open(bracket) = @next() else return apply(function, [@bare_argument()], name_span)
+  :open(bracket) =
+    @next() else return with_power(apply(function, [@bare_argument()], name_span), name_power)
 
   arguments = @enclosed_list(:close(bracket))
   if arguments is [only] and @next() is :operator(:power) and @ask(:call_power) {
-    return apply(function, [@raise(only)], name_span)
+    return with_power(apply(function, [@raise(only)], name_span), name_power)
   }
 
-  @raise(apply(function, arguments, name_span))
+  @raise(with_power(apply(function, arguments, name_span), name_power))
 }
 
 fn Parser.bare_argument(edit self) -> Expr {
@@ -371,4 +380,9 @@ fn apply(function: Function, take arguments: List<Expr>, span: Span) -> Expr {
   }
 
   :call(function.name, arguments)
+}
+
+fn with_power(take call: Expr, take power: Expr?) -> Expr {
+  exponent = power else return call
+  :binary(:power, call, exponent)
 }
