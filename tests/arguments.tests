@@ -39,3 +39,9 @@ test "an argument that takes in fractions still stops at the next function" {
   expect readings("sin x/2 cos x/2", fractions)[0] == "(sin(x / 2) * cos(x / 2))"
   expect readings("sin x/cos x", fractions)[0] == "(sin(x) / cos(x))"
 }
+
+test "and it stops there even if that function has a sign" {
+  fractions = Conventions { argument_at_operator: :continues }
+  expect readings("sin x * -cos x", fractions) == ["(sin(x) * (-cos(x)))", "sin(x * (-cos(x)))"]
+  expect readings("sin x/2 * -cos x", fractions)[0] == "(sin(x / 2) * (-cos(x)))"
+}
