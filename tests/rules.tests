@@ -176,6 +176,34 @@ test "a sound formula is accepted, and nothing is dropped or moved" (seed: Int, 
   }
 }
 
+fn unsigned(tree: Expr) -> Expr {
+  match tree {
+    :number(_) | :variable(_) | :constant(_) => tree
+    :negate(operand) => unsigned(operand)
+    :absolute(operand) => :absolute(unsigned(operand))
+    :binary(operator, left, right) => :binary(operator, unsigned(left), unsigned(right))
+    :call(name, arguments) => :call(name, arguments.map(unsigned))
+  }
+}
+
+// How the formula is grouped, and how each warning would group it, with the signs left out.
+fn groupings(formula: Str, choice: Choice) -> List<Text> {
+  reading = handmath.parse(formula, school_names(), conventions(choice))
+  [unsigned(reading.tree).echo()]
+    + reading.warnings.map(warning => "{warning.question}: {unsigned(warning.other_tree).echo()}")
+}
+
+test "signs after * or / change no grouping and no question" (seed: Int, choice: Choice) {
+  var rng = random.new(seed)
+  templates = ["_*±_", "_/±_", "_ _", "_+_", "_^_", "(_)", "sin _", "ln _", "sin²_", "max(_,_)"]
+  for _ in 0..20 {
+    formula = random_formula(edit rng, ["2x", "y", "pi", "(3)"], templates, 3)
+    signed = formula.replace("±", pick(edit rng, ["-", "+", "--", " − + "]))
+    expect (signed, groupings(signed, choice))
+      == (signed, groupings(formula.replace("±", ""), choice))
+  }
+}
+
 test "adjacent numbers are refused wherever they stand, under every convention" {
   set_time_limit(120s)
   names = school_names()
