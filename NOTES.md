@@ -23,6 +23,7 @@
 - A variable before a bracket is a factor, and never a call.
 - A minus sign belongs to the first factor, so `-2x` is `(-2) * x`. A leading plus sign is dropped.
 - An exponent ends at a written operator or a function, and one that's bracketed or raised takes no more factors.
+- If a function comes after `*` or `/`, with or without a sign, as in `ln x/ln 2`, then `argument_at_function` alone says whether a bare argument goes on.
 - Inside a bare argument, a divisor ends at the next function.
 - Bars aren't a function's brackets, so `ln|x|y` has a bare argument. They pair only within one pair of brackets and one argument.
 - A bar between a value and a plus sign closes, so `|x|+2|y|` has no warning, and `|x|-2|y|` has one. If the bars couldn't then be paired, as in `2|+3|`, any such bar in the same brackets may open.

@@ -362,12 +362,12 @@ fn Parser.bare_argument(edit self) -> Expr {
   tree
 }
 
-// What has to be allowed for a bare argument to take in the next factor.
+// What has to be allowed for a bare argument to take in the next factor, whatever its signs.
 fn Parser.argument_question(self) -> Question {
-  has_operator = @next() is :operator(_)
-  if @tokens[if has_operator { @at + 1 } else { @at }].kind is :function(_) {
+  value_start: read Token? = @tokens[@at..].first_where(token => token.kind is not :operator(_))
+  if value_start?.kind is some(:function(_)) {
     :argument_at_function
-  } else if has_operator {
+  } else if @next() is :operator(_) {
     :argument_at_operator
   } else {
     :argument
