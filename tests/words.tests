@@ -44,6 +44,10 @@ test "they still do when a third word can't change with them" {
     == readings("acosh^acosh2").map(echo => "({echo} + acos(h))")
 }
 
+test "an overlap keeps its warning when another in the same word can't change" {
+  expect readings("acoshxacosh").has("((a * cosh(x)) * acos(h))")
+}
+
 test "a word gets a warning if its other split needs an e to be read the other way" {
   expect readings("acosh^2e-3", Conventions { e_notation: :power_of_ten })
     == ["acos(h ^ (2 * (10 ^ (-3))))", "((a * ((cosh(e)) ^ 2)) - 3)", "(acos((h ^ 2) * e) - 3)"]
