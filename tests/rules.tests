@@ -231,3 +231,37 @@ test "names written together never spell a longer declared name" (seed: Int, cho
     }
   }
 }
+
+// The echo and every other reading, or nothing if the formula is refused.
+fn all_readings(formula: Str, names: Names, choice: Choice) -> List<Text> {
+  reading = accepted(formula, names, choice) else return []
+  [reading.echo] + reading.warnings.map(warning => "{warning}")
+}
+
+test "a space that cuts no name changes no reading and no warning" (seed: Int, choice: Choice) {
+  var rng = random.new(seed)
+  letters: List<Text> = ["a", "b", "c", "θ"]
+  longer = List.filled_by(6, _ => random_formula(edit rng, letters, ["__", "__", "___"], 1))
+  declared = Set.of(letters + longer).keys()
+  function_count = rng.below(3)
+  names = Names(
+    declared[..declared.size - function_count],
+    functions: declared.last_items(function_count).map(name => Function(name)),
+  )
+
+  for _ in 0..20 {
+    word = List.filled_by(1 + rng.below(8), _ => pick(edit rng, declared)).join("")
+    var spaced = "", at = 0, names_end = 0
+    for c in word.chars {
+      spaced += if names_end <= at { " {c}" } else { "{c}" }
+      for name in declared {
+        if word[at..].starts_with(name) { names_end = max(names_end, at + name.size) }
+      }
+
+      at += c.utf8_size()
+    }
+
+    expect (spaced, all_readings(word, names, choice))
+      == (spaced, all_readings(spaced, names, choice))
+  }
+}
