@@ -18,6 +18,7 @@
 - Names are matched exactly, with no folding of case or accents. A space always ends a name.
 - Spaces don't group, so `1/2 x` reads as `1/2x` does. But `x 2` and `2e - 3` have only their plain meanings.
 - A long name gives way if it would leave letters that aren't names. With `a`, `ab` and `bc`, `abc` is `a * bc`.
+- Each stretch of a word in which names overlap is a question of its own, so `acoshxacoshy` has two warnings about its letters. In the next two rules, it counts as a word.
 - A word's split is chosen before the grammar is. If the chosen split makes no formula, the formula is refused.
 - A word's warning changes as few other words as it takes to make a formula, and there's no warning only if no such change does. The same goes for the `e` of `2e-3`. If that search needs more than `max_ambiguities` further parses in all, the formula is refused as too ambiguous.
 - A variable before a bracket is a factor, and never a call.

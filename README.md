@@ -52,7 +52,7 @@ Each field of `Conventions` has a `Question` of the same name, so you can choose
 
 ## Limits
 - A tree may be 200 levels tall, so that it's safe to recurse over. Each term of a long sum adds a level.
-- A formula may have 100 ambiguities, unless you pass `parse` another `max_ambiguities`. Each costs one more parse and one more tree. `2xy + sin 3x` takes about 2 µs, but 100 KB with 100 warnings takes a second and up to 500 MB, so limit the length of what strangers send.
+- A formula may have 100 ambiguities, unless you pass `parse` another `max_ambiguities`. Each costs one more parse and one more tree. `2xy + sin 3x` takes about 3 µs, but 100 KB with 100 warnings takes a second and up to 500 MB, so limit the length of what strangers send.
 - One word's other reading may need other words to change too, as in `acosh^acosh2`. Finding those may take up to `max_ambiguities` more parses in all, and past that the formula is refused.
 
 ## What's proved and what's tested

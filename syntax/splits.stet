@@ -85,6 +85,53 @@ fn mirrored(ends: [List<Int>]) -> List<List<Int>> {
   mirror
 }
 
+// A stretch ends at the first position that no piece crosses, so it can be split by itself. This
+// returns the pieces of the one that begins at `start`, as if it were a word.
+pub fn stretch_at(ends: [List<Int>], start: Size) -> List<List<Int>> {
+  proved require points_forward(ends) and start < ends.size
+
+  claim points_forward(result) and is_stretch(result, ends, start)
+
+  var stretch = List<List<Int>>(), size = 1
+  while stretch.size < size {
+    decreases ends.size - stretch.size
+    invariant 1 <= size and stretch.size <= size <= ends.size - start
+    invariant every at, choices in stretch { choices.all(end => at < end <= size) }
+    invariant every at, choices in stretch {
+      every end: Int { choices.has(end) == is_piece(ends, start + at, start + end) }
+    }
+
+    choices = ends[start + stretch.size].map(end => end - start)
+    size = max(size, choices.max() else size)
+    stretch.push(choices)
+  }
+
+  stretch
+}
+
+spec fn is_stretch(stretch: [List<Int>], ends: [List<Int>], start: Int) -> Bool {
+  1 <= stretch.size <= ends.size - start and every from in start..start + stretch.size {
+    every to: Int {
+      is_piece(ends, from, to) == is_piece(stretch, from - start, to - start)
+    }
+  }
+}
+
+// The cuts split the word as far as `end`, which no piece crosses, and keep its pieces whole.
+pub spec fn splits_up_to(ends: [List<Int>], cuts: [Int], end: Int) -> Bool {
+  cuts.first() == 0
+    and cuts.last() == end
+    and (every cut in cuts { 0 <= cut <= end })
+    and (every i in 0..cuts.size - 1 { cuts[i] < end })
+    and (every i in 1..cuts.size { is_piece(ends, cuts[i - 1], cuts[i]) })
+    and keeps_pieces_whole(ends, cuts)
+    and every from in 0..end {
+      every to: Int {
+        if is_piece(ends, from, to) { to <= end }
+      }
+    }
+}
+
 pub spec fn points_forward(ends: [List<Int>]) -> Bool {
   every start, choices in ends { choices.all(end => start < end <= ends.size) }
 }

@@ -245,7 +245,7 @@ fn Scanner.read_word(edit self, edit referee: Referee) {
     }
   }
 
-  cuts = choose_split(ends, @span(word.size), edit referee)
+  cuts = split_word(ends, @span(word.size), edit referee)
     else fail Refusal { problem: :unknown_name(word), span: @span(word.size) }
   prove every i in 0..cuts.size {
     every j in i + 2..cuts.size { not is_name_at(word, @names, cuts[i], cuts[j]) }
@@ -314,6 +314,28 @@ fn is_e_notation(formula: Str, at: Int) -> Bool {
   unsigned = if has_sign { past_first } else { formula[at + 1..] }
   power = unsigned[..unsigned.skip(0, numeric)]
   not power.is_empty() and not power.has('.')
+}
+
+// Each stretch of overlapping names is a question of its own, so acoshxacosh has two.
+fn split_word(ends: [List<Int>], word: Span, edit referee: Referee) -> List<Int>? {
+  proved require splits.points_forward(ends) and word.end == word.start + ends.size
+
+  claim referee.has_noted_all(old referee)
+  claim if result is some(cuts) { splits.splits_up_to(ends, cuts, ends.size) }
+
+  var cuts: List<Int> = [0], at = 0
+  while at < ends.size {
+    decreases ends.size - at
+    invariant 0 <= at <= ends.size and splits.splits_up_to(ends, cuts, at)
+
+    stretch = splits.stretch_at(ends, at)
+    span = Span { start: word.start + at, end: word.start + at + stretch.size }
+    chosen = try choose_split(stretch, span, edit referee)
+    cuts.append(chosen[1..].map(cut => at + cut))
+    at += stretch.size
+  }
+
+  cuts
 }
 
 fn choose_split(ends: [List<Int>], span: Span, edit referee: Referee) -> List<Int>? {

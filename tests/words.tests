@@ -48,6 +48,14 @@ test "an overlap keeps its warning when another in the same word can't change" {
   expect readings("acoshxacosh").has("((a * cosh(x)) * acos(h))")
 }
 
+test "each overlap in a word has its own warning, which marks just its letters" {
+  formula = "yacoshxacoshy"
+  warnings = handmath.parse(formula, school_names()).warnings
+  overlaps = warnings.filter(warning => warning.question == :overlapping_names)
+  expect overlaps.map(warning => marked(formula, warning.span))
+    == ["y«acosh»xacoshy", "yacoshx«acosh»y"]
+}
+
 test "a word gets a warning if its other split needs an e to be read the other way" {
   expect readings("acosh^2e-3", Conventions { e_notation: :power_of_ten })
     == ["acos(h ^ (2 * (10 ^ (-3))))", "((a * ((cosh(e)) ^ 2)) - 3)", "(acos((h ^ 2) * e) - 3)"]
