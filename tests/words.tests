@@ -61,6 +61,12 @@ test "a word gets a warning if its other split needs an e to be read the other w
     == ["acos(h ^ (2 * (10 ^ (-3))))", "((a * ((cosh(e)) ^ 2)) - 3)", "(acos((h ^ 2) * e) - 3)"]
 }
 
+test "an e that can't be a power of ten gets no warning that it could" {
+  names = Names(["e3m", "mn", "n"], ["e"], [Function("sin")])
+  reading = handmath.parse("sin^2e3mn", names, Conventions { overlapping_names: :longest_last })
+  expect reading.warnings.all(warning => warning.question != :e_notation)
+}
+
 // From the left, "pqr" ends in a value and "uvw" in a function. From the right, they swap.
 fn opposed_names() -> Names {
   Names(["p", "r", "uv", "vw", "x"], [], ["pq", "qr", "u", "w"].map(name => Function(name)))
