@@ -95,3 +95,14 @@ test "and in long formulas, even if e is a function" (seed: Int) {
     }
   }
 }
+
+test "and where names overlap on either side of an e, or take it in" {
+  names = Names(["a", "ab", "b1", "e3m", "E3m", "mn", "n"], ["e"], [Function("f")])
+  var formulas: List<Text> = [""]
+  for _ in 0..4 {
+    formulas = formulas.flat_map(
+      formula => ["ab1", "2", "e3mn", "E3mn", "e2", "E2", "f^"].map(piece => formula + piece)
+    )
+    for formula in formulas { check_other_readings(formula, names) }
+  }
+}
