@@ -55,12 +55,12 @@ pub fn Input.reread_word(self, ambiguity: Ambiguity, edit budget: Budget) -> Exp
 
     changed = tries[next]
     next += 1
-    return @parse(:all_of(changed)).tree catch refusal {
+    Parsed { tree, asked } = @parse(:all_of(changed)) catch refusal {
       // A reading that's only too tall does exist, and dropping its warning would hide that.
       if refusal.problem is :too_deep { fail refusal }
 
       for suspect in @suspects(changed, refusal) {
-        wider = (changed + [suspect]).sorted_by(asked => (asked.span.start, asked.span.end))
+        wider = (changed + [suspect]).sorted_by(other => (other.span.start, other.span.end))
         if tries.has(wider) { continue }
         if budget.spent == budget.limit {
           fail Refusal { problem: :too_ambiguous(budget.limit), span: ambiguity.span }
@@ -72,6 +72,9 @@ pub fn Input.reread_word(self, ambiguity: Ambiguity, edit budget: Budget) -> Exp
 
       continue
     }
+
+    // Another change may have done away with the question, by making its e part of a name.
+    if changed.size == 1 or asked.has(ambiguity) { return tree }
   }
 
   none
