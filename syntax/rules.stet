@@ -195,3 +195,34 @@ spec fn operator_marks(operator: Operator) -> [Mark] {
     :add | :multiply | :power => []
   }
 }
+
+// This says one harm without mentioning tokens: digits and spaces alone, as in 2 3, are never read
+// as more than one value.
+pub proof fn digits_are_one_value(tree: Expr, formula: Str, names: Names) {
+  require is_reading_of(tree, formula, names), formula.bytes.all(byte => byte is '0'..='9' | ' ')
+
+  claim tree_marks(tree).size <= 1
+
+  prove every tokens: List<Token> {
+    if accounts_for(tokens, tree, formula, names) { tree_marks(tree).size <= 1 }
+  } by {
+    prove every at in 0..tokens.size { tokens[at].kind is :number(_) | :end } by {
+      digits_mean_a_number(
+        formula[tokens[at].span.start..tokens[at].span.end],
+        tokens[at].kind,
+        names,
+      )
+    }
+
+    prove not joins_numbers(tokens, 1) and tokens.size <= 2
+  }
+}
+
+proof fn digits_mean_a_number(text: Str, kind: Kind, names: Names) {
+  require means(text, kind, names), text.bytes.all(byte => byte is '0'..='9' | ' ')
+
+  claim kind is :number(_) | :end
+
+  if names.has_at(text, 0, text.size) { naming.declared_looks_like_name(names, text, 0, text.size) }
+  prove text.is_empty() or char_at(text, 0) is some('0'..='9' | ' ')
+}
