@@ -26,11 +26,23 @@ pub spec fn spells(tokens: [Token], formula: Str, end: Int, names: Names) -> Boo
 
   is_blank(formula, end_before(tokens, tokens.size), end) and every at, token in tokens {
     is_spelled(token, formula, names)
+      and has_its_partner(tokens, at, formula)
       and if token.kind is :superscript(_) {
         at > 0 and tokens[at - 1].span == token.span and tokens[at - 1].kind is :operator(:power)
       } else {
         is_blank(formula, end_before(tokens, at), token.span.start)
       }
+  }
+}
+
+// A power sign that wasn't typed comes with its superscript, and the e of 2e-3 follows a number.
+spec fn has_its_partner(tokens: [Token], at: Int, formula: Str) -> Bool {
+  token = tokens.get(at) else return true
+  match token.kind {
+    :operator(:power) => formula.get(token.span.start) is some('^' | '*')
+      or kind_at(tokens, at + 1) is some(:superscript(_))
+    :times_ten_to => kind_at(tokens, at - 1) is some(:number(_))
+    else => true
   }
 }
 
@@ -49,13 +61,16 @@ pub spec fn is_spelled(token: Token, formula: Str, names: Names) -> Bool {
 pub spec fn means(text: Str, kind: Kind, names: Names) -> Bool {
   opaque
 
+  if text.is_empty() { return kind is :end }
+
   match kind {
     :number(digits) =>
       text.bytes.all(byte => byte is '0'..='9' | '.') and (digits == text or digits == "0" + text)
     :variable(name) => name == text and names.meaning(text) is some(:variable)
     :constant(name) => name == text and names.meaning(text) is some(:constant)
     :function(function) => function.name == text and names.meaning(text) == :function(function)
-    :superscript(_) => is_raised(text, 0, text.size)
+    :superscript(power) =>
+      is_raised(text, 0, text.size) and power is :number(_) | :negate(:number(_))
     :operator(:add) => text == "+"
     :operator(:subtract) => text is "-" | "−" | "–"
     :operator(:multiply) => text is "*" | "×" | "·" | "⋅"
@@ -66,7 +81,7 @@ pub spec fn means(text: Str, kind: Kind, names: Names) -> Bool {
     :times_ten_to => text is "e" | "E"
     :comma => text == ","
     :bar | :open_bar | :close_bar => text == "|"
-    :end => text == ""
+    :end => false
   }
 }
 

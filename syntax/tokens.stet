@@ -111,6 +111,8 @@ fn Scanner.span(self, size: Int) -> Span {
 fn Scanner.emit(edit self, take kind: Kind, size: Int) {
   proved require kind is not :end
   proved require @formula.slice(@at, @at + size) is some(text) and rules.means(text, kind, @names)
+  proved require if kind is :operator(:power) { @formula.get(@at) is some('^' | '*') }
+  proved require if kind is :times_ten_to { @tokens.last()?.kind is some(:number(_)) }
 
   claim if kind is not :superscript(_) and (old self).is_faithful() { @is_faithful() }
 
@@ -152,7 +154,7 @@ fn Scanner.read_from(edit self, first: Char, edit referee: Referee) {
 }
 
 fn Scanner.read_number(edit self, size: Int) {
-  proved require 0 <= size <= @formula.size - @at
+  proved require 0 < size <= @formula.size - @at
     and @formula.bytes[@at..@at + size].all(byte => numeric.has(byte))
 
   (whole, fraction) = @rest()[..size].cut('.')
@@ -201,7 +203,8 @@ fn Scanner.read_superscript(edit self) {
 }
 
 fn Scanner.emit_superscript(edit self, take power: Expr, size: Int) {
-  proved require @formula.slice(@at, @at + size) is some(text) and rules.is_raised(text, 0, size)
+  proved require @formula.slice(@at, @at + size) is some(text)
+    and rules.means(text, :superscript(power), @names)
 
   @tokens.push(Token { kind: :operator(:power), span: @span(size) })
   @emit(:superscript(power), size)
