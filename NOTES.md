@@ -3,13 +3,18 @@
 ## Open questions
 - Is an equation such as `y = 2x` a formula? The spec speaks only of expressions, so `=` and `<` are refused, and a caller parses each side.
 - May adjacent numbers be multiplied with a warning? They're refused instead, since `2 1/2` and `1 000` aren't products at all. `2(3)` is a product, because its brackets say so.
-- Does a declared name win even if it would cut a number in two? It doesn't: with `log` and `log10` declared, `log100` is the log of 100, and `log10x` is the log10 of x.
+- Does a declared name win even if it would cut a number in two? It doesn't: with `log` and `log10` declared, `log100` is the log of 100, and `log10x` is the log10 of x. The spec says "always", and nothing warns that `log28` could be the log2 of 8.
 - Should `-x^2`, `a^b^c` and `a/b/c` be conventions? Paper agrees on them though some calculators don't, so they're fixed and get no warning.
+- Should a bare argument be refused if it starts with a plus sign, or with any sign after a power? It's accepted with no warning about the sign, so `sin + x` is `sin(x)`, and `sin^n-1 x` is `sin(-1 * x)^n`.
+- Should a split that neither `overlapping_names` choice gives get a warning? It gets none: with `hx` declared, `acoshx` is `acos(hx)` from either end, and `a cosh(x)` isn't shown.
+- Should `|x|+2|y|` get a warning, as `|x|-2|y|` does? It gets none, and is a sum even if `bars` is `:nested`.
+- Should `ln x/ln 2` be `ln(x / ln 2)` only if `argument_at_operator` continues too? Today `argument_at_function` decides alone.
+- Should a sum of more than 200 terms be accepted? It's refused as too deep, since each term adds a level to the tree.
 
 ## Rules that must always hold
 1. A name that I declared is never read as several shorter names.
 2. Two numbers side by side are never multiplied silently.
-3. If another convention would group my formula differently, I get a warning that shows that reading.
+3. If another convention would group my formula differently, I get a warning that shows the formula with that grouping changed.
 4. The echo parses to the same tree under every convention, with no warnings.
 5. Bars that can be paired are paired, and nothing that I typed is dropped or reordered.
 6. Whatever is typed, I get a reading or a refusal that says where the trouble is, and never a crash.

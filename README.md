@@ -59,16 +59,16 @@ Each field of `Conventions` has a `Question` of the same name, so you can choose
 These are proved of `parse`, for its tree and for the other tree in each warning. syntax/rules.stet defines the terms.
 - **A declared name is never read as several shorter pieces,** unless it would end inside a number, as `log10` would in `log100`.
 - **No formula with two numbers side by side is accepted,** unless they're a function's power and its argument, as in `sin^2 3x`.
-- **Nothing is dropped, added or moved.** The tree has the numbers, names, minus signs, division signs and bars that were typed, in their order, and the `e` of a power of ten becomes `10`. If a formula has a power on a function's name, it's only proved that each appears as often as was typed, and that leaves out functions, minus signs and `1`, which `cos^-1` replaces. Plus signs, products, powers, brackets and the values of superscripts are only tested.
+- **Nothing is dropped, added or moved.** The tree has the numbers, names, minus signs, division signs and bars that were typed, in their order, except that an `e` or `E` after a number may become the `10` of a power of ten. If a formula has a power on a function's name, it's only proved that each appears as often as was typed, and that leaves out functions, minus signs and `1`, which `cos^-1` replaces. Plus signs, products, powers, brackets and the values of superscripts are only tested.
 - **No tree is over 200 levels tall,** and each comes with its own echo.
 
 Also proved:
-- **Each question that a convention answers is recorded, and gets a warning with the tree that the other answer gives.** The exception is a question about a word's letters, when changing that answer alone leaves no formula. Finding other words to change with it is only tested, against trying every set of answers. That the parser asks wherever it should is only tested too.
-- **Bars that can be paired are paired,** given which of them have a value before or after, and which share a pair of brackets. Working that out, and which pairing is chosen, are only tested, against a search of all pairings.
+- **Each question that a convention answers is recorded, and gets a warning with the tree that the other answer gives.** The exception is a question about a word's letters, when changing that answer alone leaves no formula. Finding other words to change with it is only tested, against trying every set of answers. It's also only tested that the parser asks wherever it should, and that the other answer gives another tree.
+- **Bars that can be paired are never refused as unpaired,** given which of them have a value before or after, and which share a pair of brackets. Working that out, and the pairing itself, are only tested, against a search of all pairings.
 - **`parse` always ends, and no index or sum in it can fail.** The stack's depth, overflow of counters, and four assumptions that are written as `panic` calls are checked at run time. A fifth `panic`, in the pairing of bars, is proved to be out of reach.
 
 Only tested, on examples and on generated formulas, trees and names:
 - A sound formula is accepted, and is grouped as this page says. Each convention for a product, an argument or a power is tried with every kind of value around it.
 - The echo parses to the same tree, with no warnings, under all 1,024 combinations of conventions.
-- If two conventions give different trees, there's a warning, and it shows the other reading.
+- If two conventions give different trees, there's a warning. Each warning changes one grouping, so if they differ in several, as in `1/2x + 1/3y` or `ln sin 2x`, none shows the other convention's whole reading.
 - A refusal says where the trouble is, and deep nesting is refused before the stack runs out.
