@@ -237,7 +237,4 @@ proof fn digits_mean_a_number(text: Str, kind: Kind, names: Names) {
   require means(text, kind, names), text.bytes.all(byte => byte is '0'..='9' | ' ')
 
   claim kind is :number(_) | :end
-
-  if names.has_at(text, 0, text.size) { naming.declared_looks_like_name(names, text, 0, text.size) }
-  prove text.is_empty() or char_at(text, 0) is some('0'..='9' | ' ')
 }

@@ -95,7 +95,6 @@ pub fn stretch_at(ends: [List<Int>], start: Size) -> List<List<Int>> {
   var stretch = List<List<Int>>(), size = 1
   while stretch.size < size {
     decreases ends.size - stretch.size
-    invariant 1 <= size and stretch.size <= size <= ends.size - start
     invariant every at, choices in stretch { choices.all(end => at < end <= size) }
     invariant every at, choices in stretch {
       every end: Int { choices.has(end) == is_piece(ends, start + at, start + end) }
