@@ -15,6 +15,7 @@ pub fn group(tokens: [Token], names: Names, edit referee: Referee) -> Expr fails
   claim if succeeds { referee.has_noted_all(old referee) }
   claim if succeeds { result.fits(max_height) }
   claim if succeeds { keeps_numbers_apart(tokens) }
+  claim if succeeds { rules.has_no_stray_sign(tokens) }
   claim if succeeds { rules.keeps_order(result, tokens) }
 
   too_deep = Refusal {
@@ -44,6 +45,11 @@ type Parser { tokens: [Token], names: read Names, at: Size, referee: Referee }
       every at in old @at + 1..@at { not joins_numbers(@tokens, at) }
     }
   }
+  claim every method {
+    if succeeds {
+      every at in old @at..@at { not rules.is_before_stray_sign(@tokens, at) }
+    }
+  }
 
 spec fn Parser.kept_numbers_apart(self, from: Int) -> Bool {
   @at == from or not joins_numbers(@tokens, from)
@@ -69,7 +75,7 @@ fn Parser.span(self) -> Span { @tokens[@at].span }
 fn Parser.ask(edit self, question: Question) -> Bool { @referee.ask(question, @span()) }
 
 fn Parser.eat(edit self, kind: Kind) -> Bool {
-  proved require kind is not :end
+  proved require kind is not :end | :function(_)
 
   if @next() != kind { return false }
   @at += 1
@@ -81,7 +87,7 @@ fn Parser.eat_sign(edit self) -> Operator? {
 }
 
 fn Parser.close(edit self, closing: Kind) {
-  proved require closing is not :end
+  proved require closing is not :end | :function(_)
 
   if not @eat(closing) { fail Refusal { problem: :misplaced_symbol, span: @span() } }
 }

@@ -14,8 +14,8 @@ pub data Input { formula: Str, names: read Names, conventions: Conventions }
 
 pub data Parsed { tree: Expr, asked: List<Ambiguity> }
 
-// The tree cuts up no declared name, multiplies no adjacent numbers, and drops or moves nothing.
-// It's also short enough to recurse over.
+// The tree cuts up no declared name, multiplies no adjacent numbers, starts no argument with a
+// stray sign, and drops or moves nothing. It's also short enough to recurse over.
 pub spec fn Input.allows(self, tree: Expr) -> Bool {
   rules.is_reading_of(tree, @formula, @names) and tree.fits(200)
 }

@@ -20,6 +20,7 @@ pub type Problem =
   | unpaired_bar
   | wrong_argument_count(Text, Arity)
   | no_inverse(Text)
+  | sign_starts_argument
   | too_deep
   | too_ambiguous(Size)
 
@@ -39,6 +40,8 @@ pub Refusal is Shown {
       :wrong_argument_count(name, :exactly(count)) => "{name} takes {arguments(count)}"
       :wrong_argument_count(name, :at_least(count)) => "{name} takes at least {arguments(count)}"
       :no_inverse(name) => "{name} has no known inverse, and its reciprocal is written 1/{name}(…)"
+      :sign_starts_argument => "this sign can't start a function's argument, so add the argument, "
+        + "or brackets as in sin^2(-x) or sin^(n-1) x"
       :too_deep => "the formula chains or nests more than {max_height} levels of operations"
       :too_ambiguous(limit) => "the formula has more ambiguities than the limit of {limit}"
     }

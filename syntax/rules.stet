@@ -16,6 +16,7 @@ pub spec fn accounts_for(tokens: [Token], tree: Expr, formula: Str, names: Names
     and is_terminated(tokens)
     and keeps_names_whole(tokens, formula, names)
     and keeps_numbers_apart(tokens)
+    and has_no_stray_sign(tokens)
     and keeps_order(tree, tokens)
 }
 
@@ -130,6 +131,33 @@ spec fn is_function_power(tokens: [Token], at: Int) -> Bool {
   caret = if kind_at(tokens, at - 1) is some(:operator(:add | :subtract)) { at - 2 } else { at - 1 }
   kind_at(tokens, caret) is some(:operator(:power))
     and kind_at(tokens, caret - 1) is some(:function(_))
+}
+
+// No plus sign follows a function's name, and no sign follows its power, apart from the minus in
+// sin^-1 -x. This says nothing of a power that has brackets.
+pub spec fn has_no_stray_sign(tokens: [Token]) -> Bool {
+  every at in 0..tokens.size { not is_before_stray_sign(tokens, at) }
+}
+
+pub spec fn is_before_stray_sign(tokens: [Token], name: Int) -> Bool {
+  if kind_at(tokens, name) is not some(:function(_)) { return false }
+  if not is_operator_at(tokens, name + 1, :power) { return is_operator_at(tokens, name + 1, :add) }
+
+  is_negated = is_operator_at(tokens, name + 2, :subtract)
+  power = if is_negated or is_operator_at(tokens, name + 2, :add) { name + 3 } else { name + 2 }
+  is_inverse = match kind_at(tokens, power) {
+    some(:open(_)) => return false
+    some(:number("1") | :superscript(:number("1"))) => is_negated
+    some(:superscript(:negate(:number("1")))) => not is_negated
+    else => false
+  }
+
+  is_operator_at(tokens, power + 1, :add)
+    or (is_operator_at(tokens, power + 1, :subtract) and not is_inverse)
+}
+
+spec fn is_operator_at(tokens: [Token], at: Int, operator: Operator) -> Bool {
+  kind_at(tokens, at) == :operator(operator)
 }
 
 // There's one `:end`, and it comes last.

@@ -204,6 +204,46 @@ test "signs after * or / change no grouping and no question" (seed: Int, choice:
   }
 }
 
+test "a sign before any argument is refused, unless it's a minus with no power to join" (
+  seed: Int,
+  choice: Choice,
+) {
+  var rng = random.new(seed)
+  names = school_names()
+
+  // Each argument has a mark before it, which is ~ if a minus may stand there and ! if it may not.
+  templates = [
+    "sin~_", "√~_", "cos^-1~ _", "cos⁻¹~ _", "cos**−1~ _", "cos^(-1)~ _", "cos^-[1]~ _",
+    "cos^2! _", "cos²! _", "cos⁻²! _", "cos**n! _", "cos^+pi! _", "cos^1! _", "cos^-1.0! _",
+    "cos^(_)! _", "cos^-[_]! _", "cos^(1-1)! _", "max²!(_,_)",
+    "_ _", "_+_", "_-_", "_/_", "_^_", "(_)", "(+_)", "(|-_|)",
+  ]
+  for _ in 0..10 {
+    template = random_formula(edit rng, ["2x", "y", "pi", "(3)"], templates, 3)
+    for at, mark in template.bytes {
+      if mark is not '~' | '!' { continue }
+
+      before = without_marks(template[..at]) + pick(edit rng, ["", " "])
+      sign = pick(edit rng, ["+", "+", "-", "−", "–"])
+      formula = before + sign + without_marks(template[at..])
+      if mark == '~' and sign != "+" {
+        expect (formula, accepted(formula, names, choice) is none) == (formula, false)
+      } else {
+        span = handmath.Span { start: before.size, end: before.size + sign.size }
+        expect (formula, refusal_of(formula, names, choice))
+          == (formula, handmath.Refusal { problem: :sign_starts_argument, span })
+      }
+    }
+  }
+}
+
+fn without_marks(template: Str) -> Text { template.split_in(ascii_set("~!")).join("") }
+
+fn refusal_of(formula: Str, names: Names, choice: Choice) -> handmath.Refusal? {
+  _ = handmath.parse(formula, names, conventions(choice)) catch refusal { return refusal }
+  none
+}
+
 test "adjacent numbers are refused wherever they stand, under every convention" {
   set_time_limit(120s)
   names = school_names()
