@@ -338,6 +338,12 @@ fn Parser.applied(
     @has_added([Mark.function(function.name)] + power_marks, tree_marks(result), old @at)
   }
 
+  // The sign may follow an argument that was left out, as in sin + x, or be meant for the power, as
+  // in sin^n-1 x. An inverse has no power by now, so sin^-1 -x is read as sin -x is.
+  if @next() is :operator(:add) or (@next() is :operator(:subtract) and name_power is not none) {
+    fail Refusal { problem: :sign_starts_argument, span: @span() }
+  }
+
   :open(bracket) =
     @next() else return with_power(apply(function, [@bare_argument()], name_span), name_power)
 

@@ -114,7 +114,7 @@ test refusal {
 test "the other convention swaps the two readings" {
   (formula, conventions) = each(
     ("acosh-1", Conventions { overlapping_names: :longest_last }),
-    ("2acosh+x", Conventions { overlapping_names: :longest_last }),
+    ("2acosh-x", Conventions { overlapping_names: :longest_last }),
     ("x2", Conventions { trailing_number: :exponent }),
     ("2e-3", Conventions { e_notation: :power_of_ten }),
   )
