@@ -93,9 +93,10 @@ fn Input.suspects(self, changed: List<Ambiguity>, refusal: Refusal) -> List<Ambi
   })
 }
 
-// One word's answer can clash with another's in two ways. A function leaves a bar after it unable
-// to close. Or a power that has to be one plain value, as in sin^-2e3 or sin^cos x, meets a
-// function or a power of ten.
+// One word's answer can clash with another's in three ways. A function leaves a bar after it unable
+// to close. Or it's refused a sign that a power of ten could take, if it's the e of 2e+3. Or a
+// power that has to be one plain value, as in sin^-2e3 or sin^cos x, meets a function or a power of
+// ten.
 fn culprits(tokens: [Token], refusal: Refusal) -> List<Token> {
   proved require rules.is_terminated(tokens)
 
@@ -108,6 +109,10 @@ fn culprits(tokens: [Token], refusal: Refusal) -> List<Token> {
     }
 
     return functions
+  }
+
+  if refusal.problem is :sign_starts_argument {
+    return tokens.filter(token => token.span.end == refusal.span.start and needs_value(token))
   }
 
   at = tokens.find_where(token => token.span == refusal.span and needs_value(token)) else return []

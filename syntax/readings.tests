@@ -79,7 +79,7 @@ test "and in long formulas, even if e is a function" (seed: Int) {
     "pqr", "pqr", "uvw", "uvw", "pqruvw", "uvwpqr", "ab1", "ab1e3", "ab1E3", "abg", "2e-3",
     "2e+2e3", "2", "x", "f", "(pqr)", "(x,x)",
   ]
-  joints = ["", " ", "^", "^", "^-", "|", "|", "²|", "^(x)|", "-", "/"]
+  joints = ["", " ", "^", "^", "^-", "|", "|", "²|", "^(x)|", "-", "/", "+", "²-"]
   for names in [
     overlapping_names(none),
     overlapping_names(Function("e")),
@@ -102,6 +102,17 @@ test "and where names overlap on either side of an e, or take it in" {
   for _ in 0..4 {
     formulas = formulas.flat_map(
       formula => ["ab1", "2", "e3mn", "E3mn", "e2", "E2", "f^"].map(piece => formula + piece)
+    )
+    for formula in formulas { check_other_readings(formula, names) }
+  }
+}
+
+test "and where a sign can't start the argument of a function that a word ends in" {
+  names = Names(["a", "ab", "b1e", "p", "pq", "r"], [], [Function("e"), Function("qr")])
+  var formulas: List<Text> = [""]
+  for _ in 0..4 {
+    formulas = formulas.flat_map(
+      formula => ["ab1e", "2e", "+3", "-3", "^", "²", "|", "pqr"].map(piece => formula + piece)
     )
     for formula in formulas { check_other_readings(formula, names) }
   }

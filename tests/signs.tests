@@ -62,3 +62,10 @@ test "a split that leaves such a sign is refused if it's chosen, and isn't shown
   expect answer("acosh^2-x") == ["(acos(h ^ 2) - x)"]
   expect answer("acosh-x") == ["(acos(h) - x)", "(a * cosh(-x))"]
 }
+
+test "a split that leaves such a sign after e is shown with that e as a power of ten" {
+  with_e = Names(["a", "ab", "b1e"], [], [Function("e")])
+  reading = handmath.parse("ab1e+3", with_e, Conventions { overlapping_names: :longest_last })
+  expect reading.echo == "((a * b1e) + 3)"
+  expect reading.warnings.map(warning => warning.other_echo) == ["(ab * (1 * (10 ^ 3)))"]
+}
