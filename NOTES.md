@@ -18,6 +18,7 @@
 4. The echo parses to the same tree under every convention, with no warnings.
 5. Bars that can be paired are paired, and nothing that I typed is dropped or reordered.
 6. Whatever is typed, I get a reading or a refusal that says where the trouble is, and never a crash.
+7. A plus sign straight after a function's name, or either sign straight after its power, is never taken as the start of its argument. The one exception is a minus after an inverse.
 
 ## Other rules
 - Names are matched exactly, with no folding of case or accents. A space always ends a name.
@@ -26,14 +27,15 @@
 - Each stretch of a word in which names overlap is a question of its own, so `acoshxacoshy` has two warnings about its letters. In the next two rules, it counts as a word.
 - A word's split is chosen before the grammar is. If the chosen split makes no formula, the formula is refused.
 - A word's warning changes as few other words as it takes to make a formula, and there's no warning only if no such change does. The same goes for the `e` of `2e-3`. If that search needs more than `max_ambiguities` further parses in all, the formula is refused as too ambiguous.
+- A warning never shows a reading whose sign is refused, so `acosh+x` has no warning, and `acosh-x` has one.
 - A variable before a bracket is a factor, and never a call.
-- A minus sign belongs to the first factor, so `-2x` is `(-2) * x`. A leading plus sign is dropped.
+- A minus sign belongs to the first factor, so `-2x` is `(-2) * x`. A leading plus sign is dropped, unless it would start a bare argument.
 - An exponent ends at a written operator or a function, and one that's bracketed or raised takes no more factors.
 - If a function comes after `*` or `/`, with or without a sign, as in `ln x/ln 2`, then `argument_at_function` alone says whether a bare argument goes on.
 - Inside a bare argument, a divisor ends at the next function.
 - Bars aren't a function's brackets, so `ln|x|y` has a bare argument. They pair only within one pair of brackets and one argument.
 - A bar between a value and a plus sign closes, so `|x|+2|y|` has no warning, and `|x|-2|y|` has one. If the bars couldn't then be paired, as in `2|+3|`, any such bar in the same brackets may open.
-- A power on a function's name is one number, name or bracketed formula, with an optional sign. Only `-1`, spelled so, means the inverse.
+- A power on a function's name is one number, name or bracketed formula, with an optional sign. Only `-1`, spelled so, means the inverse, though it may be raised or bracketed. If the function has none, that's the refusal, whatever sign follows.
 - That power applies before one that follows the call's brackets, so `sin²(x)^0.5` is the root of a square.
 - A declared name beats a power of ten, so with `e2` declared, `3e2` is `3 * e2`.
 - If `e` or `E` isn't declared, `2e-3` or `2E-3` is a power of ten, with no warning. Its tree is `2 * 10^-3`.

@@ -51,6 +51,7 @@ Each field of `Conventions` has a `Question` of the same name, so you can choose
 | `e_notation` | `2e-3`, if `e` is declared | `:declared_name`, 2·e − 3 | `:power_of_ten`, 2·10^-3 |
 
 ## Limits
+- An argument without brackets can't start with a plus sign, or with a minus sign after a power on the function's name. So `sin + x`, `sin^2 + cos^2 x` and `sin^n-1 x` are refused under every convention, as `:sign_starts_argument`. Type the missing argument, or brackets as in `sin^2(-x)` or `sin^(n-1) x`. A minus may follow an inverse, so `sin^-1 -0.5` is accepted, as `sin -x` is.
 - A tree may be 200 levels tall, so that it's safe to recurse over. Each term of a long sum adds a level.
 - A formula may have 100 ambiguities, unless you pass `parse` another `max_ambiguities`. Each costs one more parse and one more tree. `2xy + sin 3x` takes about 3 µs, but 100 KB with 100 warnings takes a second and up to 500 MB, so limit the length of what strangers send.
 - One word's other reading may need other words to change too, as in `acosh^acosh2`. Finding those may take up to `max_ambiguities` more parses in all, and past that the formula is refused.
@@ -59,6 +60,7 @@ Each field of `Conventions` has a `Question` of the same name, so you can choose
 These are proved of `parse`, for its tree and for the other tree in each warning. syntax/rules.stet defines the terms.
 - **A declared name is never read as several shorter pieces,** unless it would end inside a number, as `log10` would in `log100`.
 - **No formula with two numbers side by side is accepted,** unless they're a function's power and its argument, as in `sin^2 3x`.
+- **No reading has a plus sign straight after a function's name, or either sign straight after a power on it that has no brackets,** apart from a minus after the power `-1`. Powers in brackets, as in `sin^(n)-x`, are only tested. So are which superscript means `-1`, and that the refusal points at the sign.
 - **Nothing is dropped, added or moved.** The tree has the numbers, names, minus signs, division signs and bars that were typed, in their order, except that an `e` or `E` after a number may become the `10` of a power of ten. If a formula has a power on a function's name, it's only proved that each appears as often as was typed, and that leaves out functions, minus signs and `1`, which `cos^-1` replaces. Plus signs, products, powers, brackets and the values of superscripts are only tested.
 - **No tree is over 200 levels tall,** and each comes with its own echo.
 
