@@ -1,18 +1,10 @@
 # Notes
 
 ## Open questions
-- Is an equation such as `y = 2x` a formula? The spec speaks only of expressions, so `=` and `<` are refused, and a caller parses each side.
-- May adjacent numbers be multiplied with a warning? They're refused instead, since `2 1/2` and `1 000` aren't products at all. `2(3)` is a product, because its brackets say so.
-- Does a declared name win even if it would cut a number in two? It doesn't: with `log` and `log10` declared, `log100` is the log of 100, and `log10x` is the log10 of x. The spec says "always", and nothing warns that `log28` could be the log2 of 8.
-- Should `-x^2`, `a^b^c` and `a/b/c` be conventions? Paper agrees on them though some calculators don't, so they're fixed and get no warning.
-- Should a bare argument be refused if it starts with a plus sign, or with any sign after a power? It's accepted with no warning about the sign, so `sin + x` is `sin(x)`, and `sin^n-1 x` is `sin(-1 * x)^n`.
-- Should a split that neither `overlapping_names` choice gives get a warning? It gets none: with `hx` declared, `acoshx` is `acos(hx)` from either end, and `a cosh(x)` isn't shown.
-- Should `|x|+2|y|` get a warning, as `|x|-2|y|` does? It gets none, and is a sum even if `bars` is `:nested`.
-- Should `ln x/ln 2` be `ln(x / ln 2)` only if `argument_at_operator` continues too? Today `argument_at_function` decides alone.
-- Should a sum of more than 200 terms be accepted? It's refused as too deep, since each term adds a level to the tree.
+None.
 
 ## Rules that must always hold
-1. A name that I declared is never read as several shorter names.
+1. A name that I declared is never read as several shorter names. But a name never cuts a number in two.
 2. Two numbers side by side are never multiplied silently.
 3. If another convention would group my formula differently, I get a warning that shows the formula with that grouping changed.
 4. The echo parses to the same tree under every convention, with no warnings.
@@ -21,12 +13,16 @@
 7. A plus sign straight after a function's name, or either sign straight after its power, is never taken as the start of its argument. The one exception is a minus after an inverse.
 
 ## Other rules
+- An equation isn't a formula. `=` and `<` are refused, and a caller parses each side.
+- `-x^2` is `-(x^2)`, `a^b^c` is `a^(b^c)` and `a/b/c` is `(a/b)/c`, under every convention and with no warning.
+- `2(3)` is a product, because its brackets say so.
 - Names are matched exactly, with no folding of case or accents. A space always ends a name.
 - Spaces don't group, so `1/2 x` reads as `1/2x` does. But `x 2` and `2e - 3` have only their plain meanings.
 - A long name gives way if it would leave letters that aren't names. With `a`, `ab` and `bc`, `abc` is `a * bc`.
 - Each stretch of a word in which names overlap is a question of its own, so `acoshxacoshy` has two warnings about its letters. In the next two rules, it counts as a word.
 - A word's split is chosen before the grammar is. If the chosen split makes no formula, the formula is refused.
 - A word's warning changes as few other words as it takes to make a formula, and there's no warning only if no such change does. The same goes for the `e` of `2e-3`. If that search needs more than `max_ambiguities` further parses in all, the formula is refused as too ambiguous.
+- A split that neither choice of `overlapping_names` gives gets no warning. With `hx` declared, `acoshx` is `acos(hx)` from either end, and `a cosh(x)` isn't shown.
 - A warning never shows a reading whose sign is refused, so `acosh+x` has no warning, and `acosh-x` has one.
 - A variable before a bracket is a factor, and never a call.
 - A minus sign belongs to the first factor, so `-2x` is `(-2) * x`. A leading plus sign is dropped, unless it would start a bare argument.
@@ -34,7 +30,7 @@
 - If a function comes after `*` or `/`, with or without a sign, as in `ln x/ln 2`, then `argument_at_function` alone says whether a bare argument goes on.
 - Inside a bare argument, a divisor ends at the next function.
 - Bars aren't a function's brackets, so `ln|x|y` has a bare argument. They pair only within one pair of brackets and one argument.
-- A bar between a value and a plus sign closes, so `|x|+2|y|` has no warning, and `|x|-2|y|` has one. If the bars couldn't then be paired, as in `2|+3|`, any such bar in the same brackets may open.
+- A bar between a value and a plus sign closes, so `|x|+2|y|` is always a sum and has no warning, while `|x|-2|y|` has one. If the bars couldn't then be paired, as in `2|+3|`, any such bar in the same brackets may open.
 - A power on a function's name is one number, name or bracketed formula, with an optional sign. Only `-1`, spelled so, means the inverse, though it may be raised or bracketed. If the function has none, that's the refusal, whatever sign follows.
 - That power applies before one that follows the call's brackets, so `sin²(x)^0.5` is the root of a square.
 - A declared name beats a power of ten, so with `e2` declared, `3e2` is `3 * e2`.

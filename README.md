@@ -34,6 +34,8 @@ demo/main.stet also underlines warnings, handles refusals and evaluates the tree
 
 Formulas may use `+ - * / ^ **`, `− × · ÷`, `() [] {}`, bars, superscripts as in `x²`, and powers of functions as in `sin^2 x`. A span counts bytes. Two numbers side by side, as in `2 1/2`, are refused.
 
+A name never cuts a number. So if you declare `log2`, its argument is typed `log2 8` or `log2(8)`. With `log` declared too, `log28` is the log of 28, with no warning.
+
 ## Conventions
 Each field of `Conventions` has a `Question` of the same name, so you can choose which warnings to show.
 

@@ -28,6 +28,13 @@ test "a long name beats its parts, whatever kind of name it is" {
   expect reading.echo == echo and reading.warnings == []
 }
 
+test "a name never cuts a number, and no warning says that it could" {
+  names = Names([], [], [Function("log"), Function("log2")])
+  (formula, echo) = each(("log28", "log(28)"), ("log2 8", "log2(8)"), ("log2(8)", "log2(8)"))
+  reading = handmath.parse(formula, names)
+  expect reading.echo == echo and reading.warnings == []
+}
+
 test "a declared name beats a power of ten" {
   conventions = Conventions { e_notation: each(handmath.ENotation.all) }
   reading = handmath.parse("3e2", Names(["e", "e2"]), conventions)
