@@ -11,9 +11,11 @@ None.
 5. Bars that can be paired are paired, and nothing that I typed is dropped or reordered.
 6. Whatever is typed, I get a reading or a refusal that says where the trouble is, and never a crash.
 7. A plus sign straight after a function's name, or either sign straight after its power, is never taken as the start of its argument. The one exception is a minus after an inverse.
+8. Each side of a statement has just the tree and the warnings that it has when parsed alone. Nothing on one side changes how another is read, and no side, sign or joiner is dropped or moved.
+9. Rules 1 to 7 hold for statements too.
 
 ## Other rules
-- An equation isn't a formula. `=` and `<` are refused, and a caller parses each side.
+- An equation isn't a formula. `parse` refuses `=` and `<`, and reads `and` and `or` as letters. Only `parse_statement` reads statements.
 - `-x^2` is `-(x^2)`, `a^b^c` is `a^(b^c)` and `a/b/c` is `(a/b)/c`, under every convention and with no warning.
 - `2(3)` is a product, because its brackets say so.
 - Names are matched exactly, with no folding of case or accents. A space always ends a name.
@@ -38,3 +40,16 @@ None.
 - `.5` becomes `0.5`, and `5.` is refused. A comma only separates arguments.
 - Warnings are in the order of their places in the formula.
 - A formula is refused as too deep if the other reading in one of its warnings would be.
+
+## Other rules for statements
+- A joiner is a whole word, and a word runs on through digits, points and `°`. So `x<1or x>2` has a joiner, but `xor`, `x1or`, `or2`, `1e3or` and `90°or` don't.
+- A joiner beats a product of declared letters, with no warning. Declaring `and` or `or` makes that one a name, and leaves the other a joiner.
+- Two signs in a row are refused with both as the span, even with a space between them. A `!` is only a sign straight before `=`.
+- A bad chain is refused at the first sign that makes it so. `=` and `≠` point neither way, so `a < b ≠ c` is accepted and `a < b = c > d` isn't.
+- A missing value is refused at the sign, joiner or bracket that stands in its place, or at the end of the text.
+- A joined formula's span has its brackets, but not the spaces around it.
+- A statement that's used as a value is refused as a misplaced symbol. The span is its first sign or joiner if a side or a sign comes before its brackets, as in `sin(x<1)`, and otherwise what follows them, as in `(x<1)+2`.
+- If a statement has several faults, those in its brackets and two signs in a row are reported first, then those inside a side, and then the rest.
+- Where both joiners are used directly inside the same brackets, or outside all brackets, there's one warning. Its span is the first joiner there that differs from the one before, and its reading regroups only those joiners.
+- That warning counts toward `max_ambiguities`, and all the sides share one allowance of further parses.
+- A text with no sign or joiner gets the reading or the refusal that `parse` gives it.
