@@ -1,4 +1,5 @@
-// Parses formulas as people type them, such as 2xy + sin 3x and |a|b|c|.
+// Parses formulas as people type them, such as 2xy + sin 3x and |a|b|c|, and statements such as
+// y = mx + b.
 
 pub module
 
@@ -9,6 +10,10 @@ import ./syntax/expr
 import ./syntax/names as naming
 import ./syntax/readings { Budget, Input, Parsed }
 import ./syntax/refusal
+import ./syntax/sides
+import ./syntax/statement
+
+pub type Joiner = statement.Joiner
 
 pub type Names = naming.Names
 pub type Function = naming.Function
@@ -29,6 +34,10 @@ pub type ENotation = settling.ENotation
 pub type Expr = expr.Expr
 pub type Operator = expr.Operator
 
+pub type Statement = statement.Statement
+pub type Link = statement.Link
+pub type Relation = statement.Relation
+
 pub type Refusal = refusal.Refusal
 pub type Problem = refusal.Problem
 pub type Span = refusal.Span
@@ -41,9 +50,25 @@ pub data Reading { tree: Expr, echo: Text, warnings: List<Warning> }
 pub data Warning { question: Question, span: Span, other_tree: Expr, other_echo: Text }
 
 pub Warning is Shown {
-  fn text(self) -> Text {
-    "readers differ on {@question.topic}, so this could be {@other_echo}"
-  }
+  fn text(self) -> Text { warning_text(@question, @other_echo) }
+}
+
+pub data StatementReading { tree: Statement, echo: Text, warnings: List<StatementWarning> }
+
+// This is like a Warning, but its other reading is of the whole statement.
+pub data StatementWarning {
+  question: Question,
+  span: Span,
+  other_tree: Statement,
+  other_echo: Text,
+}
+
+pub StatementWarning is Shown {
+  fn text(self) -> Text { warning_text(@question, @other_echo) }
+}
+
+fn warning_text(question: Question, other_echo: Str) -> Text {
+  "readers differ on {question.topic}, so this could be {other_echo}"
 }
 
 // Each ambiguity costs another parse and another copy of the formula. `max_ambiguities` keeps that
@@ -100,12 +125,7 @@ pub fn parse(
       }
     }
 
-    other_tree = if ambiguity.is_about_word() {
-      input.reread_word(ambiguity, edit budget) else continue
-    } else {
-      input.parse(:position(index)).tree
-    }
-
+    other_tree = input.reread(ambiguity, index, edit budget) else continue
     warnings.push(Warning {
       question: ambiguity.question,
       span: ambiguity.span,
@@ -116,6 +136,35 @@ pub fn parse(
 
   warnings.sort_by(warning => warning.span.start)
   Reading { echo: tree.echo(), tree, warnings }
+}
+
+// Parses an equation, an inequality or a lone formula. Each side is read as `parse` would read it
+// alone, but `max_ambiguities` is for the whole statement.
+pub fn parse_statement(
+  text: Str,
+  names: Names,
+  conventions: Conventions = Conventions {},
+  max_ambiguities: Size = 100,
+) -> StatementReading fails Refusal {
+  input = Input { formula: text, names, conventions }
+  first = sides.parse(input)
+  if first.doubts.get(max_ambiguities) is some(excess) {
+    fail Refusal { problem: :too_ambiguous(max_ambiguities), span: excess.span }
+  }
+
+  var warnings = List<StatementWarning>(), budget = Budget { limit: max_ambiguities }
+  for doubt in first.doubts {
+    other_tree = sides.reread(input, first.pieces, doubt, edit budget) else continue
+    warnings.push(StatementWarning {
+      question: doubt.ambiguity.question,
+      span: doubt.span,
+      other_echo: other_tree.echo(),
+      other_tree,
+    })
+  }
+
+  warnings.sort_by(warning => warning.span.start)
+  StatementReading { echo: first.tree.echo(), tree: first.tree, warnings }
 }
 
 spec fn Warning.is_sound(self, input: Input) -> Bool {

@@ -5,12 +5,16 @@ import ./expr { Expr }
 import ./grammar
 import ./names as naming { Names }
 import ./pairing
-import ./refusal as refusing { Refusal }
+import ./refusal as refusing { Refusal, Span }
 import ./rules
 import ./tokens as scanning { Token, scan }
 
 // A formula, and all that the caller has said about how to read it.
 pub data Input { formula: Str, names: read Names, conventions: Conventions }
+
+pub fn Input.part(self, span: Span) -> Input {
+  Input { ..self, formula: @formula[span.start..span.end] }
+}
 
 pub data Parsed { tree: Expr, asked: List<Ambiguity> }
 
@@ -41,10 +45,20 @@ pub fn Input.parse(self, overruled: Overruled) -> Parsed fails Refusal {
 // exponential.
 pub data Budget { limit: Size, spent: Size = 0 } where spent <= limit
 
+// The tree that the other answer gives to this question, which is at `index` in `asked`.
+pub fn Input.reread(self, ambiguity: Ambiguity, index: Size, edit budget: Budget) -> Expr?
+    fails Refusal {
+  if ambiguity.is_about_word() {
+    @reread_word(ambiguity, edit budget)
+  } else {
+    @parse(:position(index)).tree
+  }
+}
+
 // Changes the answer to a question about a word, and as few others as it takes to leave a formula.
 // In acosh^acosh2, the first word can only end in cosh if the second starts with a. This is none if
 // no answers will do, as when "acosh" would end the formula with a function.
-pub fn Input.reread_word(self, ambiguity: Ambiguity, edit budget: Budget) -> Expr? fails Refusal {
+fn Input.reread_word(self, ambiguity: Ambiguity, edit budget: Budget) -> Expr? fails Refusal {
   claim if succeeds and result is some(tree) { @allows(tree) }
   claim if @parse(:all_of([ambiguity])) returns alone { succeeds and result == alone.tree }
 

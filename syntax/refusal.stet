@@ -9,6 +9,10 @@ pub data Span { start: Size, end: Size }
 
 internal fn Span.through(self, last: Span) -> Span { Span { start: @start, end: last.end } }
 
+internal fn Span.shifted(self, offset: Size) -> Span {
+  Span { start: @start + offset, end: @end + offset }
+}
+
 pub type Problem =
   | unexpected_character(Char)
   | unknown_name(Text)
@@ -21,6 +25,8 @@ pub type Problem =
   | wrong_argument_count(Text, Arity)
   | no_inverse(Text)
   | sign_starts_argument
+  | adjacent_signs
+  | bad_chain
   | too_deep
   | too_ambiguous(Size)
 
@@ -42,6 +48,9 @@ pub Refusal is Shown {
       :no_inverse(name) => "{name} has no known inverse, and its reciprocal is written 1/{name}(…)"
       :sign_starts_argument => "this sign can't start a function's argument, so add the argument, "
         + "or brackets as in sin^2(-x) or sin^(n-1) x"
+      :adjacent_signs => "two signs can't be in a row, so type just one of =, <, >, <=, >= and !="
+      :bad_chain => "a chain can't point both ways or have != twice, so type two comparisons, "
+        + "as in a < b and b > c"
       :too_deep => "the formula chains or nests more than {max_height} levels of operations"
       :too_ambiguous(limit) => "the formula has more ambiguities than the limit of {limit}"
     }

@@ -35,3 +35,23 @@ pub fn refusal(formula: Str) -> Text {
 pub fn marked(formula: Str, span: handmath.Span) -> Text {
   "{formula[..span.start]}«{formula[span.start..span.end]}»{formula[span.end..]}"
 }
+
+// With these, "and" and "or" could be products.
+pub fn letter_names() -> Names {
+  Names(["a", "b", "d", "m", "n", "o", "r", "x", "y"], functions: [Function("sin")])
+}
+
+// A statement's echo and then each warning's place and reading, or else its refused part and
+// problem.
+pub fn stated(
+  text: Str,
+  names: Names = letter_names(),
+  conventions: Conventions = Conventions {},
+) -> List<Text> {
+  reading = handmath.parse_statement(text, names, conventions) catch e {
+    return ["{marked(text, e.span)}: {e.problem}"]
+  }
+
+  [reading.echo]
+    + reading.warnings.map(warning => "{marked(text, warning.span)}: {warning.other_echo}")
+}
