@@ -1,22 +1,45 @@
 // Groups a statement's pieces into a tree, once its sides have been read.
 
-import ./expr { Expr }
+import ./expr { Expr, max_height }
 import ./outline { Piece, PieceKind }
-import ./refusal { Refusal, Span }
+import ./refusal { Problem, Refusal, Span }
 import ./statement { Link, Relation, Statement }
 
 pub fn group(pieces: [Piece]) -> Statement fails Refusal {
   if pieces is [only, _] and only.kind is :side(tree) { return :formula(tree) }
 
+  too_deep = Refusal {
+    problem: :too_deep,
+    span: Span { start: 0, end: pieces[pieces.size - 1].span.end },
+  }
+
   var grouper = Grouper { pieces, at: 0 }
-  grouper.chain()
+  tree = grouper.clause() catch TooDeep(_) { fail too_deep }
+  if grouper.next() is not :end { fail grouper.refusal(:misplaced_symbol) }
+  tree
 }
 
 type Grouper { pieces: [Piece], at: Size }
 
 fn Grouper.next(self) -> read PieceKind { @pieces[@at].kind }
 
-fn Grouper.span(self) -> Span { @pieces[@at].span }
+fn Grouper.refusal(self, take problem: Problem) -> Refusal {
+  Refusal { problem, span: @pieces[@at].span }
+}
+
+// A clause is a chain, or a statement in brackets.
+fn Grouper.clause(edit self) -> Statement {
+  // This leaves room for more brackets than an echo has, as the grammar of a formula does.
+  max_depth 2 * max_height
+
+  if @next() is not :open(_) { return @chain() }
+
+  @at += 1
+  tree = @clause()
+  if @next() is not :close(_) { fail @refusal(:misplaced_symbol) }
+  @at += 1
+  tree
+}
 
 fn Grouper.chain(edit self) -> Statement {
   first = @side()
@@ -24,9 +47,7 @@ fn Grouper.chain(edit self) -> Statement {
   while @next() is :relation(relation) {
     decreases @pieces.size - @at
 
-    if used.any(earlier => clash(earlier, relation)) {
-      fail Refusal { problem: :bad_chain, span: @span() }
-    }
+    if used.any(earlier => clash(earlier, relation)) { fail @refusal(:bad_chain) }
 
     used.push_unique(relation)
     @at += 1
@@ -45,7 +66,7 @@ table clash(earlier: Relation, later: Relation) -> Bool {
 }
 
 fn Grouper.side(edit self) -> Expr {
-  :side(tree) = @next() else fail Refusal { problem: :missing_value, span: @span() }
+  :side(tree) = @next() else fail @refusal(:missing_value)
   @at += 1
   tree
 }

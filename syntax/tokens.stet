@@ -39,7 +39,7 @@ pub data Token { kind: Kind, span: Span }
 const numeric = ascii_set("0123456789.")
 const superscript_digits = "⁰¹²³⁴⁵⁶⁷⁸⁹".char_list()
 
-table symbol(c: Char) -> Kind? {
+pub table symbol(c: Char) -> Kind? {
   '+'                      => :operator(:add)
   '-' or '−' or '–'        => :operator(:subtract)
   '*' or '×' or '·' or '⋅' => :operator(:multiply)
