@@ -138,8 +138,8 @@ pub fn parse(
   Reading { echo: tree.echo(), tree, warnings }
 }
 
-// Parses an equation, an inequality or a lone formula. Each side is read as `parse` would read it
-// alone, but `max_ambiguities` is for the whole statement.
+// Parses equations and inequalities, which `and` and `or` may join, or a lone formula. Each side is
+// read as `parse` would read it alone, but `max_ambiguities` is for the whole statement.
 pub fn parse_statement(
   text: Str,
   names: Names,

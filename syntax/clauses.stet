@@ -14,8 +14,9 @@ pub fn group(pieces: [Piece]) -> Statement fails Refusal {
   }
 
   var grouper = Grouper { pieces, at: 0 }
-  tree = grouper.clause() catch TooDeep(_) { fail too_deep }
+  tree = grouper.statement() catch TooDeep(_) { fail too_deep }
   if grouper.next() is not :end { fail grouper.refusal(:misplaced_symbol) }
+  if not tree.is_within(max_height) { fail too_deep }
   tree
 }
 
@@ -27,6 +28,27 @@ fn Grouper.refusal(self, take problem: Problem) -> Refusal {
   Refusal { problem, span: @pieces[@at].span }
 }
 
+// The joiner `and` binds tighter.
+fn Grouper.statement(edit self) -> Statement {
+  var tree = @clause()
+  while @next() is :joiner(joiner) {
+    decreases @pieces.size - @at
+
+    @at += 1
+    var right = @clause()
+    while @next() is :joiner(following) and following != joiner and following == :both {
+      decreases @pieces.size - @at
+
+      @at += 1
+      right = :joined(following, right, @clause())
+    }
+
+    tree = :joined(joiner, tree, right)
+  }
+
+  tree
+}
+
 // A clause is a chain, or a statement in brackets.
 fn Grouper.clause(edit self) -> Statement {
   // This leaves room for more brackets than an echo has, as the grammar of a formula does.
@@ -35,14 +57,19 @@ fn Grouper.clause(edit self) -> Statement {
   if @next() is not :open(_) { return @chain() }
 
   @at += 1
-  tree = @clause()
+  tree = @statement()
   if @next() is not :close(_) { fail @refusal(:misplaced_symbol) }
   @at += 1
   tree
 }
 
 fn Grouper.chain(edit self) -> Statement {
+  start = @at
   first = @side()
+  if @next() is not :relation(_) {
+    fail Refusal { problem: :joined_formula, span: @pieces[start].span }
+  }
+
   var links = List<Link>(), used = List<Relation>()
   while @next() is :relation(relation) {
     decreases @pieces.size - @at

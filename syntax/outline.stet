@@ -1,15 +1,18 @@
-// Cuts a statement into its sides and the signs and brackets around them, without reading any side.
+// Cuts a statement into its sides and the signs, joiners and brackets around them, without reading
+// any side.
 
 import unicode
 import ./expr { Expr }
+import ./names as naming { Names }
 import ./refusal { Refusal, Span }
-import ./statement { Relation }
+import ./statement { Joiner, Relation }
 import ./tokens { Bracket }
 
 pub type PieceKind =
   | unread  // This becomes a `:side` once its text has been parsed.
   | side(Expr)
   | relation(Relation)
+  | joiner(Joiner)
   | open(Bracket)
   | close(Bracket)
   | end
@@ -26,9 +29,9 @@ table sign(spelling: Str) -> Relation? {
   else        => none
 }
 
-pub fn cut(text: Str) -> List<Piece> fails Refusal {
+pub fn cut(text: Str, names: Names) -> List<Piece> fails Refusal {
   var pieces = List<Piece>(), at = 0
-  for divider in find_dividers(text) {
+  for divider in find_dividers(text, names) {
     side = trimmed(text, Span { start: at, end: divider.span.start })
     if side.start < side.end { pieces.push(Piece { kind: :unread, span: side }) }
     pieces.push(divider)
@@ -41,12 +44,12 @@ pub fn cut(text: Str) -> List<Piece> fails Refusal {
 }
 
 // Finds every piece that isn't a side. A pair of brackets with no divider in it is part of a side.
-fn find_dividers(text: Str) -> List<Piece> {
+fn find_dividers(text: Str, names: Names) -> List<Piece> {
   var dividers = List<Piece>(), at = 0
   while at < text.size {
     decreases text.size - at
 
-    (kind, size) = leading_divider(text[at..])
+    (kind, size) = leading_divider(text[at..], names)
     if kind is some(:close(bracket)) and dividers.last()?.kind == :open(bracket) {
       _ = dividers.pop()
     } else if kind is some(found) {
@@ -63,9 +66,14 @@ fn find_dividers(text: Str) -> List<Piece> {
 }
 
 // The divider that the text starts with, if any, and how many bytes to move on by.
-fn leading_divider(text: Str) -> (PieceKind?, Int) {
+fn leading_divider(text: Str, names: Names) -> (PieceKind?, Int) {
   var rest = text
   first = rest.next_char() else panic("the text isn't empty")
+  if naming.starts_name(first) {
+    word = tokens.leading_word(text)
+    return (joiner(word, names), word.size)
+  }
+
   takes_equals = first is '<' | '>' | '!' and rest.starts_with("=")
   size = if takes_equals { 2 } else { first.utf8_size() }
   if sign(text[..size]) is some(relation) { return (:relation(relation), size) }
@@ -77,7 +85,12 @@ fn leading_divider(text: Str) -> (PieceKind?, Int) {
   }
 }
 
-fn is_connective(piece: Piece) -> Bool { piece.kind is :relation(_) }
+fn joiner(word: Str, names: Names) -> PieceKind? {
+  spelled = try Joiner.all.first_where(candidate => candidate.word == word)
+  if names.meaning(word) is none { :joiner(spelled) } else { none }
+}
+
+fn is_connective(piece: Piece) -> Bool { piece.kind is :relation(_) | :joiner(_) }
 
 fn trimmed(text: Str, span: Span) -> Span {
   (spaces, rest) = unicode.split_prefix_where(text[span.start..span.end], c => c.is_space())

@@ -27,6 +27,7 @@ pub type Problem =
   | sign_starts_argument
   | adjacent_signs
   | bad_chain
+  | joined_formula
   | too_deep
   | too_ambiguous(Size)
 
@@ -51,6 +52,8 @@ pub Refusal is Shown {
       :adjacent_signs => "two signs can't be in a row, so type just one of =, <, >, <=, >= and !="
       :bad_chain => "a chain can't point both ways or have != twice, so type two comparisons, "
         + "as in a < b and b > c"
+      :joined_formula => `"and" and "or" can only join comparisons, so type each one in full, `
+        + "as in x = 2 or x = 3"
       :too_deep => "the formula chains or nests more than {max_height} levels of operations"
       :too_ambiguous(limit) => "the formula has more ambiguities than the limit of {limit}"
     }

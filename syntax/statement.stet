@@ -22,6 +22,16 @@ pub data Link { relation: Relation, side: Expr }
 // A chain is its first side and one or more links. A `formula` is only ever the whole tree.
 pub type Statement = formula(Expr) | chain(Expr, List<Link>) | joined(Joiner, Statement, Statement)
 
+// No path from the root to a chain has more than `levels` nodes. This recurses no deeper than that.
+internal fn Statement.is_within(self, levels: Size) -> Bool {
+  decreases levels
+
+  if levels == 0 { return false }
+
+  :joined(_, left, right) = self else return true
+  left.is_within(levels - 1) and right.is_within(levels - 1)
+}
+
 pub fn Statement.echo(self) -> Text {
   var out = ""
   @write(edit out)

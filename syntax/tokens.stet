@@ -353,7 +353,7 @@ fn choose_split(ends: [List<Int>], span: Span, edit referee: Referee) -> List<In
   }
 }
 
-fn leading_word(text: Str) -> Str {
+pub fn leading_word(text: Str) -> Str {
   claim text.starts_with(result)
   claim ends_word(text, result.size)
 

@@ -113,6 +113,8 @@ fn message(text: Str) -> Text {
 }
 
 test message {
-  "x == 2"    => "two signs can't be in a row, so type just one of =, <, >, <=, >= and !="
-  "1 < x > 3" => "a chain can't point both ways or have != twice, so type two comparisons, as in a < b and b > c"
+  "x = 2 or 3" =>
+    `"and" and "or" can only join comparisons, so type each one in full, as in x = 2 or x = 3`
+  "x == 2"     => "two signs can't be in a row, so type just one of =, <, >, <=, >= and !="
+  "1 < x > 3"  => "a chain can't point both ways or have != twice, so type two comparisons, as in a < b and b > c"
 }
