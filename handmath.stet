@@ -30,6 +30,7 @@ pub type Bars = settling.Bars
 pub type Overlap = settling.Overlap
 pub type TrailingNumber = settling.TrailingNumber
 pub type ENotation = settling.ENotation
+pub type Joiners = settling.Joiners
 
 pub type Expr = expr.Expr
 pub type Operator = expr.Operator

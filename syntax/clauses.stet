@@ -1,11 +1,12 @@
 // Groups a statement's pieces into a tree, once its sides have been read.
 
+import ./conventions { Referee }
 import ./expr { Expr, max_height }
 import ./outline { Piece, PieceKind }
 import ./refusal { Problem, Refusal, Span }
-import ./statement { Link, Relation, Statement }
+import ./statement { Joiner, Link, Relation, Statement }
 
-pub fn group(pieces: [Piece]) -> Statement fails Refusal {
+pub fn group(pieces: [Piece], edit referee: Referee) -> Statement fails Refusal {
   if pieces is [only, _] and only.kind is :side(tree) { return :formula(tree) }
 
   too_deep = Refusal {
@@ -13,14 +14,16 @@ pub fn group(pieces: [Piece]) -> Statement fails Refusal {
     span: Span { start: 0, end: pieces[pieces.size - 1].span.end },
   }
 
-  var grouper = Grouper { pieces, at: 0 }
+  var grouper = Grouper { pieces, at: 0, referee }
   tree = grouper.statement() catch TooDeep(_) { fail too_deep }
   if grouper.next() is not :end { fail grouper.refusal(:misplaced_symbol) }
   if not tree.is_within(max_height) { fail too_deep }
+
+  referee = take grouper.referee
   tree
 }
 
-type Grouper { pieces: [Piece], at: Size }
+type Grouper { pieces: [Piece], at: Size, referee: Referee }
 
 fn Grouper.next(self) -> read PieceKind { @pieces[@at].kind }
 
@@ -28,16 +31,20 @@ fn Grouper.refusal(self, take problem: Problem) -> Refusal {
   Refusal { problem, span: @pieces[@at].span }
 }
 
-// The joiner `and` binds tighter.
+// Reads all that's directly inside one pair of brackets, or outside them all.
 fn Grouper.statement(edit self) -> Statement {
-  var tree = @clause()
+  var tree = @clause(), tighter: Joiner? = none
   while @next() is :joiner(joiner) {
     decreases @pieces.size - @at
 
     @at += 1
     var right = @clause()
-    while @next() is :joiner(following) and following != joiner and following == :both {
+    while @next() is :joiner(following) and following != joiner {
       decreases @pieces.size - @at
+
+      // The question is asked once here, so that A and B or C and D has one warning.
+      if tighter is none { tighter = @ask_which_is_tighter() }
+      if tighter != following { break }
 
       @at += 1
       right = :joined(following, right, @clause())
@@ -47,6 +54,10 @@ fn Grouper.statement(edit self) -> Statement {
   }
 
   tree
+}
+
+fn Grouper.ask_which_is_tighter(edit self) -> Joiner {
+  if @referee.ask(:joiners, @pieces[@at].span) { :either } else { :both }
 }
 
 // A clause is a chain, or a statement in brackets.
@@ -93,7 +104,7 @@ table clash(earlier: Relation, later: Relation) -> Bool {
 }
 
 fn Grouper.side(edit self) -> Expr {
-  :side(tree) = @next() else fail @refusal(:missing_value)
+  :side(tree) = @pieces[@at].kind else fail @refusal(:missing_value)
   @at += 1
   tree
 }

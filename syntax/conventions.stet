@@ -13,6 +13,7 @@ pub type Bars = side_by_side | nested
 pub type Overlap = longest_first | longest_last
 pub type TrailingNumber = factor | exponent
 pub type ENotation = declared_name | power_of_ten
+pub type Joiners = and_tighter | or_tighter
 
 pub data Conventions {
   divisor: Reach = :whole_product,              // 1/2x is (1/2)x or 1/(2x).
@@ -25,6 +26,7 @@ pub data Conventions {
   overlapping_names: Overlap = :longest_first,  // acosh x is acos(hx) or a cosh(x).
   trailing_number: TrailingNumber = :factor,    // x2 is x*2 or x^2.
   e_notation: ENotation = :declared_name,       // If e is declared, 2e-3 is 2*e - 3 or 2*10^-3.
+  joiners: Joiners = :and_tighter,              // A and B or C may join B with A or with C.
 }
 
 // Each question is settled by the field of Conventions that has its name.
@@ -39,6 +41,7 @@ pub table Question     | topic: Str {
   overlapping_names    | "how these letters split into names"
   trailing_number      | "whether this number is a factor or an exponent"
   e_notation           | "whether this letter stands for a power of ten"
+  joiners              | `whether "and" or "or" binds tighter`
 }
 
 // Only these change what the tokens are, so only their other answers can leave no formula.
@@ -56,6 +59,7 @@ fn Conventions.says_yes(self, question: Question) -> Bool {
     :overlapping_names => @overlapping_names == :longest_last
     :trailing_number => @trailing_number == :exponent
     :e_notation => @e_notation == :power_of_ten
+    :joiners => @joiners == :or_tighter
   }
 }
 

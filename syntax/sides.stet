@@ -2,7 +2,8 @@
 // its own slice of the text, so nothing outside it can change how it's read.
 
 import ./clauses
-import ./conventions { Ambiguity }
+import ./conventions as settling { Ambiguity, Conventions, Overruled, Referee }
+import ./expr { Expr }
 import ./outline { Piece }
 import ./readings { Budget, Input, Parsed }
 import ./refusal as refusing { Refusal, Span }
@@ -10,9 +11,10 @@ import ./statement { Statement }
 
 pub data ParsedStatement { pieces: List<Piece>, tree: Statement, doubts: List<Doubt> }
 
-// A question that was at `index` among those asked of the side at `side` in the pieces. Its own
-// span counts from the start of that side, and `span` from the start of the whole text.
-pub data Doubt { ambiguity: Ambiguity, index: Size, side: Size, span: Span }
+// A question that was at `index` among those asked of the side at `side` in the pieces, or else of
+// the joiners. Its own span counts from the start of that side, and `span` from the start of the
+// text.
+pub data Doubt { ambiguity: Ambiguity, index: Size, side: Size?, span: Span }
 
 pub fn parse(input: Input) -> ParsedStatement fails Refusal {
   var pieces = outline.cut(input.formula, input.names), doubts = List<Doubt>()
@@ -30,22 +32,37 @@ pub fn parse(input: Input) -> ParsedStatement fails Refusal {
     }
   }
 
-  ParsedStatement { tree: clauses.group(pieces), pieces, doubts }
+  var referee = Referee(input.conventions)
+  tree = clauses.group(pieces, edit referee)
+  for index, ambiguity in referee.asked {
+    doubts.push(Doubt { ambiguity, index, side: none, span: ambiguity.span })
+  }
+
+  ParsedStatement { pieces, tree, doubts }
 }
 
 // The whole statement, with just this doubt settled the other way. This is none if that leaves its
 // side with no formula.
 pub fn reread(input: Input, pieces: [Piece], doubt: Doubt, edit budget: Budget) -> Statement?
     fails Refusal {
-  side = input.part(pieces[doubt.side].span)
+  at = doubt.side else return regroup(pieces, input.conventions, :position(doubt.index))
+  side = input.part(pieces[at].span)
   other = side.reread(doubt.ambiguity, doubt.index, edit budget) catch refusal {
-    fail placed(refusal, pieces, doubt.side)
+    fail placed(refusal, pieces, at)
   }
 
-  tree = try other
+  regroup(with_side(pieces, at, try other), input.conventions, :nothing)
+}
+
+fn regroup(pieces: [Piece], conventions: Conventions, overruled: Overruled) -> Statement {
+  var referee = Referee(conventions, overruled)
+  clauses.group(pieces, edit referee)
+}
+
+fn with_side(pieces: [Piece], at: Size, take tree: Expr) -> List<Piece> {
   var changed = copy pieces
-  changed[doubt.side].kind = :side(tree)
-  clauses.group(changed)
+  changed[at].kind = :side(tree)
+  changed
 }
 
 // Moves a side's refusal to its place in the whole text. One that's at the very end of the side is

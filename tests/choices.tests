@@ -25,5 +25,6 @@ pub fn conventions(choice: Choice) -> Conventions {
     },
     trailing_number: if is_set(choice, :trailing_number) { :exponent } else { :factor },
     e_notation: if is_set(choice, :e_notation) { :power_of_ten } else { :declared_name },
+    joiners: if is_set(choice, :joiners) { :or_tighter } else { :and_tighter },
   }
 }

@@ -1,32 +1,31 @@
-import handmath { Function, Link, Names, Refusal, Statement }
+import handmath { Conventions, Function, Link, Names, Refusal, Span, Statement }
 import ./helpers { letter_names, stated }
 
 test stated {
-  "x<-2 or x>8"          => ["((x < (-2)) or (x > 8))"]
-  "x<1or x>2"            => ["((x < 1) or (x > 2))"]
-  "(x<1)or(x>2)"         => ["((x < 1) or (x > 2))"]
-  "y<x²and|x|<1"         => ["((y < (x ^ 2)) and (|x| < 1))"]
-  "x=1 or x=2 or x=3"    => ["(((x = 1) or (x = 2)) or (x = 3))"]
-  "x=1 or (x=2 or x=3)"  => ["((x = 1) or ((x = 2) or (x = 3)))"]
-  "y = a and x = b"      => ["((y = a) and (x = b))"]
-  "a < b and b > x"      => ["((a < b) and (b > x))"]
-  "x>0 and [x<1 or y=2]" => ["((x > 0) and ((x < 1) or (y = 2)))"]
-  "y = xor"              => ["(y = ((x * o) * r))"]
-  "y = o r"              => ["(y = (o * r))"]
-  "y = ord"              => ["(y = ((o * r) * d))"]
-  "x<1 OR x>2"           => ["x<1 «OR» x>2: unknown_name(\"OR\")"]
-  "x = 2 or 3"           => ["x = 2 or «3»: joined_formula"]
-  " (x) + 1  and y<2"    => [" «(x) + 1»  and y<2: joined_formula"]
-  "x<1 or ( y and y<2)"  => ["x<1 or ( «y» and y<2): joined_formula"]
-  "x<1 or [y]"           => ["x<1 or «[y]»: joined_formula"]
-  "x<1 or"               => ["x<1 or«»: missing_value"]
-  "or x<1"               => ["«or» x<1: missing_value"]
-  "x< or y>1"            => ["x< «or» y>1: missing_value"]
-  "x<1+ and y>1"         => ["x<1+ «and» y>1: missing_value"]
-  "x<1 or and y>1"       => ["x<1 or «and» y>1: missing_value"]
-  "x<1 or >2"            => ["x<1 or «>»2: missing_value"]
-  "(x<1 or)"             => ["(x<1 or«)»: missing_value"]
-  "x = (a or b)"         => ["x = (a «or» b): misplaced_symbol"]
+  "x<-2 or x>8"         => ["((x < (-2)) or (x > 8))"]
+  "x<1or x>2"           => ["((x < 1) or (x > 2))"]
+  "(x<1)or(x>2)"        => ["((x < 1) or (x > 2))"]
+  "y<x²and|x|<1"        => ["((y < (x ^ 2)) and (|x| < 1))"]
+  "x=1 or x=2 or x=3"   => ["(((x = 1) or (x = 2)) or (x = 3))"]
+  "x=1 or (x=2 or x=3)" => ["((x = 1) or ((x = 2) or (x = 3)))"]
+  "y = a and x = b"     => ["((y = a) and (x = b))"]
+  "a < b and b > x"     => ["((a < b) and (b > x))"]
+  "y = xor"             => ["(y = ((x * o) * r))"]
+  "y = o r"             => ["(y = (o * r))"]
+  "y = ord"             => ["(y = ((o * r) * d))"]
+  "x<1 OR x>2"          => ["x<1 «OR» x>2: unknown_name(\"OR\")"]
+  "x = 2 or 3"          => ["x = 2 or «3»: joined_formula"]
+  " (x) + 1  and y<2"   => [" «(x) + 1»  and y<2: joined_formula"]
+  "x<1 or ( y and y<2)" => ["x<1 or ( «y» and y<2): joined_formula"]
+  "x<1 or [y]"          => ["x<1 or «[y]»: joined_formula"]
+  "x<1 or"              => ["x<1 or«»: missing_value"]
+  "or x<1"              => ["«or» x<1: missing_value"]
+  "x< or y>1"           => ["x< «or» y>1: missing_value"]
+  "x<1+ and y>1"        => ["x<1+ «and» y>1: missing_value"]
+  "x<1 or and y>1"      => ["x<1 or «and» y>1: missing_value"]
+  "x<1 or >2"           => ["x<1 or «>»2: missing_value"]
+  "(x<1 or)"            => ["(x<1 or«)»: missing_value"]
+  "x = (a or b)"        => ["x = (a «or» b): misplaced_symbol"]
 }
 
 test "a joiner is a whole word" {
@@ -64,5 +63,67 @@ test "the tallest statement's echo can be read, and a taller one is refused" {
   expect handmath.parse_statement(
     before.repeat(joiners) + first + after.repeat(joiners),
     names,
+  ) fails Refusal { problem: :too_deep, .. }
+}
+
+const or_tighter = Conventions { joiners: :or_tighter }
+
+test "a convention says which joiner binds tighter, and a warning shows the other" {
+  text = "x>0 and x<1 or y=2"
+  and_first = "(((x > 0) and (x < 1)) or (y = 2))"
+  or_first = "((x > 0) and ((x < 1) or (y = 2)))"
+  expect stated(text) == [and_first, "x>0 and x<1 «or» y=2: {or_first}"]
+  expect stated(text, conventions: or_tighter) == [or_first, "x>0 and x<1 «or» y=2: {and_first}"]
+  expect "{handmath.parse_statement(text, letter_names()).warnings[0]}"
+    == `readers differ on whether "and" or "or" binds tighter, so this could be ` + or_first
+
+  expect stated("x>0 and [x<1 or y=2]", conventions: each(Conventions {}, or_tighter)) == [or_first]
+}
+
+// Each capital letter stands for a chain.
+fn grouped(outline: Str) -> List<Text> {
+  letters = ["A", "B", "C", "D", "E"]
+  var text: Text = outline
+  for letter in letters { text = text.replace(letter, "{letter}=0") }
+  stated(text, Names(letters)).map(line => {
+    var short = line.replace("=0", "")
+    for letter in letters { short = short.replace("({letter} = 0)", letter) }
+    short
+  })
+}
+
+test grouped {
+  "A or B or C and D or E"    => [
+    "(((A or B) or (C and D)) or E)",
+    "A or B or C «and» D or E: (((A or B) or C) and (D or E))",
+  ]
+  "A and B or C and D and E"  => [
+    "((A and B) or ((C and D) and E))",
+    "A and B «or» C and D and E: (((A and (B or C)) and D) and E)",
+  ]
+  "A or (B and C or D) and E" => [
+    "(A or (((B and C) or D) and E))",
+    "A or (B and C «or» D) and E: (A or ((B and (C or D)) and E))",
+    "A or (B and C or D) «and» E: ((A or ((B and C) or D)) and E)",
+  ]
+  "A or (B and C) or D"       => ["((A or (B and C)) or D)"]
+}
+
+test "a warning about joiners takes its place among the sides', and counts toward the limit" {
+  text = "y=1/2x or x<0 and y=sin 3x"
+  warnings = handmath.parse_statement(text, letter_names(), max_ambiguities: 3).warnings
+  expect warnings.map(warning => warning.question) == [:divisor, :joiners, :argument]
+  expect handmath.parse_statement(text, letter_names(), max_ambiguities: 2) fails Refusal {
+    problem: :too_ambiguous(2),
+    span: Span { start: 14, end: 17 },
+  }
+}
+
+test "a warning about joiners isn't dropped because its reading is too tall" {
+  // The last two chains share a level, unless `or` binds tighter.
+  expect handmath.parse_statement("x=1 or ".repeat(198) + "x=1 and x=1", letter_names()) succeeds
+  expect handmath.parse_statement(
+    "x=1 or ".repeat(199) + "x=1 and x=1",
+    letter_names(),
   ) fails Refusal { problem: :too_deep, .. }
 }
