@@ -3,6 +3,7 @@
 import handmath { Expr, Function, Names, Question, Reading }
 import random
 import ./choices { Choice, convention_count, conventions, is_set }
+import ./drawing { pick, random_formula }
 import ./helpers { school_names }
 
 fn accepted(formula: Str, names: Names, choice: Choice) -> Reading? {
@@ -41,8 +42,6 @@ fn check_rules(formula: Str, names: Names, choice: Choice, rival_choice: Choice)
   }
 }
 
-fn pick(edit rng: random.Rng, options: [Str]) -> Text { options[rng.below(options.size)] }
-
 fn random_tree(edit rng: random.Rng, levels: Int) -> Expr {
   match rng.below(if levels == 0 { 3 } else { 12 }) {
     0 => :number(pick(edit rng, ["1", "2", "0.50", "007"]))
@@ -60,22 +59,6 @@ fn random_tree(edit rng: random.Rng, levels: Int) -> Expr {
       :binary(operator, random_tree(edit rng, levels - 1), random_tree(edit rng, levels - 1))
     }
   }
-}
-
-// Fills in the blanks of a random template, so that most results can be parsed.
-fn random_formula(edit rng: random.Rng, values: [Str], templates: [Str], levels: Int) -> Text {
-  if levels == 0 or rng.below(6) == 0 { return pick(edit rng, values) }
-
-  var formula = ""
-  for c in pick(edit rng, templates).chars {
-    formula += if c == '_' {
-      random_formula(edit rng, values, templates, levels - 1)
-    } else {
-      "{c}"
-    }
-  }
-
-  formula
 }
 
 test "any tree's echo parses to that tree under every convention" (seed: Int) {
