@@ -1,10 +1,14 @@
-// Shows how each formula on the command line is read, or some samples if there are none.
+// Shows how each formula or statement on the command line is read, or some samples if there are
+// none.
 
-import handmath { Expr, Function, Names, Span }
+import handmath { Expr, Function, Names, Relation, Span, Statement }
 import math
 import unicode
 
-const samples: List<Text> = ["2xy + sin 3x", "|a|b|c|", "6÷2(1+2)", "sin²x + cos⁻¹0", "2 1/2"]
+const samples: List<Text> = [
+  "2xy + sin 3x", "|a|b|c|", "6÷2(1+2)", "sin²x + cos⁻¹0", "2 1/2",
+  "y=ax+b", "0 ≤ 1/2x < 1", "x>0 and x<1 or y=2", "x = 2 or 3",
+]
 
 // Every variable has this value when a formula is worked out.
 const variable_value = 2.0
@@ -23,7 +27,7 @@ fn main() {
 
 fn explain(formula: Str, names: Names) {
   Console.print(formula)
-  reading = handmath.parse(formula, names) catch refusal {
+  reading = handmath.parse_statement(formula, names) catch refusal {
     return Console.print("{underline(formula, refusal.span)} {refusal}\n")
   }
 
@@ -32,12 +36,47 @@ fn explain(formula: Str, names: Names) {
   }
 
   Console.print("Read as {reading.echo}")
-  Console.print("That's {evaluate(reading.tree)} if every variable is {variable_value}.\n")
+  outcome = if reading.tree is :formula(tree) {
+    "{evaluate(tree)}"
+  } else {
+    "{holds(reading.tree)}"
+  }
+
+  Console.print("That's {outcome} if every variable is {variable_value}.\n")
 }
 
 fn underline(formula: Str, span: Span) -> Text {
   width = unicode.display_width(formula[span.start..span.end])
   " ".repeat(unicode.display_width(formula[..span.start])) + "^".repeat(max(width, 1))
+}
+
+fn holds(tree: Statement) -> Bool {
+  match tree {
+    :formula(_) => panic("a lone formula is never joined")
+    :chain(first, links) => {
+      var left = evaluate(first)
+      for link in links {
+        right = evaluate(link.side)
+        if not compare(left, link.relation, right) { return false }
+        left = right
+      }
+
+      true
+    }
+    :joined(:both, left, right) => holds(left) and holds(right)
+    :joined(:either, left, right) => holds(left) or holds(right)
+  }
+}
+
+fn compare(left: F64, relation: Relation, right: F64) -> Bool {
+  match relation {
+    :equal => left == right
+    :not_equal => left != right
+    :less => left < right
+    :at_most => left <= right
+    :greater => left > right
+    :at_least => left >= right
+  }
 }
 
 fn evaluate(tree: Expr) -> F64 {
