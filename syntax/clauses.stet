@@ -5,8 +5,15 @@ import ./expr { Expr, max_height }
 import ./outline { Piece, PieceKind }
 import ./refusal { Problem, Refusal, Span }
 import ./statement { Joiner, Link, Relation, Statement }
+import ./statement_rules as rules { is_terminated, tree_parts, typed_parts }
 
 pub fn group(pieces: [Piece], edit referee: Referee) -> Statement fails Refusal {
+  proved require is_terminated(pieces)
+
+  claim terminates
+  claim if succeeds { referee.has_noted_all(old referee) }
+  claim if succeeds { rules.is_grouping_of(result, pieces) }
+
   if pieces is [only, _] and only.kind is :side(tree) { return :formula(tree) }
 
   too_deep = Refusal {
@@ -24,6 +31,16 @@ pub fn group(pieces: [Piece], edit referee: Referee) -> Statement fails Refusal 
 }
 
 type Grouper { pieces: [Piece], at: Size, referee: Referee }
+  claim is_terminated(@pieces) and @at < @pieces.size
+  claim every method { identical(@pieces, old @pieces) and @at >= old @at }
+  claim every method { @referee.has_noted_all(old @referee) }
+
+// The tree has just the parts of the pieces that were read since `from`.
+spec fn Grouper.has_read(self, tree: Statement, from: Int) -> Bool {
+  @at > from
+    and tree_parts(tree) == typed_parts(@pieces, from, @at)
+    and rules.joins_sound_chains(tree)
+}
 
 fn Grouper.next(self) -> read PieceKind { @pieces[@at].kind }
 
@@ -33,14 +50,19 @@ fn Grouper.refusal(self, take problem: Problem) -> Refusal {
 
 // Reads all that's directly inside one pair of brackets, or outside them all.
 fn Grouper.statement(edit self) -> Statement {
+  claim if succeeds { @has_read(result, old @at) }
+
   var tree = @clause(), tighter: Joiner? = none
   while @next() is :joiner(joiner) {
     decreases @pieces.size - @at
+    invariant @has_read(tree, old @at)
 
     @at += 1
+    spec start = @at
     var right = @clause()
     while @next() is :joiner(following) and following != joiner {
       decreases @pieces.size - @at
+      invariant @has_read(right, start)
 
       // The question is asked once here, so that A and B or C and D has one warning.
       if tighter is none { tighter = @ask_which_is_tighter() }
@@ -62,6 +84,8 @@ fn Grouper.ask_which_is_tighter(edit self) -> Joiner {
 
 // A clause is a chain, or a statement in brackets.
 fn Grouper.clause(edit self) -> Statement {
+  claim if succeeds { @has_read(result, old @at) }
+
   // This leaves room for more brackets than an echo has, as the grammar of a formula does.
   max_depth 2 * max_height
 
@@ -75,6 +99,8 @@ fn Grouper.clause(edit self) -> Statement {
 }
 
 fn Grouper.chain(edit self) -> Statement {
+  claim if succeeds { @has_read(result, old @at) }
+
   start = @at
   first = @side()
   if @next() is not :relation(_) {
@@ -84,6 +110,9 @@ fn Grouper.chain(edit self) -> Statement {
   var links = List<Link>(), used = List<Relation>()
   while @next() is :relation(relation) {
     decreases @pieces.size - @at
+    invariant @at > start and tree_parts(:chain(first, links)) == typed_parts(@pieces, start, @at)
+    invariant rules.is_sound_chain(links) and every link in links { used.has(link.relation) }
+    invariant links.size > 0 or @next() is :relation(_)
 
     if used.any(earlier => clash(earlier, relation)) { fail @refusal(:bad_chain) }
 

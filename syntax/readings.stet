@@ -13,6 +13,8 @@ import ./tokens as scanning { Token, scan }
 pub data Input { formula: Str, names: read Names, conventions: Conventions }
 
 pub fn Input.part(self, span: Span) -> Input {
+  proved require @formula.slice(span.start, span.end) is not none
+
   Input { ..self, formula: @formula[span.start..span.end] }
 }
 
@@ -48,6 +50,10 @@ pub data Budget { limit: Size, spent: Size = 0 } where spent <= limit
 // The tree that the other answer gives to this question, which is at `index` in `asked`.
 pub fn Input.reread(self, ambiguity: Ambiguity, index: Size, edit budget: Budget) -> Expr?
     fails Refusal {
+  claim if succeeds and result is some(tree) { @allows(tree) }
+  claim if @parse(ambiguity.alone(index)) returns alone { succeeds and result == alone.tree }
+  claim if succeeds and result is none { ambiguity.is_about_word() }
+
   if ambiguity.is_about_word() {
     @reread_word(ambiguity, edit budget)
   } else {

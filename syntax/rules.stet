@@ -49,7 +49,7 @@ spec fn has_its_partner(tokens: [Token], at: Int, formula: Str) -> Bool {
 
 spec fn end_before(tokens: [Token], at: Int) -> Int { tokens.get(at - 1)?.span.end else 0 }
 
-spec fn is_blank(text: [u8], start: Int, end: Int) -> Bool {
+pub spec fn is_blank(text: [u8], start: Int, end: Int) -> Bool {
   start <= end and every at in start..end {
     if char_at(text, at) is some(c) { c.is_space() }
   }

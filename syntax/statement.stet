@@ -1,6 +1,7 @@
 // The tree of an equation or an inequality, and its fully parenthesized echo.
 
 import ./expr { Expr }
+import ./statement_rules
 
 pub table Relation | symbol: Str {
   equal            | "="
@@ -22,9 +23,11 @@ pub data Link { relation: Relation, side: Expr }
 // A chain is its first side and one or more links. A `formula` is only ever the whole tree.
 pub type Statement = formula(Expr) | chain(Expr, List<Link>) | joined(Joiner, Statement, Statement)
 
-// No path from the root to a chain has more than `levels` nodes. This recurses no deeper than that.
+// This recurses no deeper than `levels`, however tall the tree is.
 internal fn Statement.is_within(self, levels: Size) -> Bool {
   decreases levels
+
+  claim result == statement_rules.fits(self, levels)
 
   if levels == 0 { return false }
 

@@ -1,0 +1,119 @@
+// Defines the terms that the claims about statements use. None of this is built.
+
+import ./expr { Expr }
+import ./outline { Piece, PieceKind }
+import ./readings { Input }
+import ./rules { is_blank }
+import ./statement { Joiner, Link, Relation, Statement }
+
+// The tree comes from the text, by way of pieces that keep the rules below.
+pub spec fn is_reading_of(tree: Statement, input: Input) -> Bool {
+  opaque
+
+  any pieces: List<Piece> { spells(pieces, input) and is_grouping_of(tree, pieces) }
+}
+
+// The pieces are the whole text, in order, with only spaces left out.
+pub spec fn spells(pieces: [Piece], input: Input) -> Bool {
+  is_terminated(pieces)
+    and pieces[pieces.size - 1].span.end == input.formula.size
+    and every at, piece in pieces {
+      is_blank(input.formula, end_before(pieces, at), piece.span.start) and is_spelled(piece, input)
+    }
+}
+
+pub spec fn end_before(pieces: [Piece], at: Int) -> Int { pieces.get(at - 1)?.span.end else 0 }
+
+// There's one `:end`, and it comes last.
+pub spec fn is_terminated(pieces: [Piece]) -> Bool {
+  pieces.size > 0 and every at, piece in pieces { (piece.kind is :end) == (at == pieces.size - 1) }
+}
+
+pub spec fn is_spelled(piece: Piece, input: Input) -> Bool {
+  input.formula.slice(piece.span.start, piece.span.end) is some(text)
+    and means(text, piece.kind, input)
+}
+
+// A side keeps every rule that a formula does, and a declared name is never a joiner.
+pub spec fn means(text: Str, kind: PieceKind, input: Input) -> Bool {
+  match kind {
+    :unread => true
+    :side(tree) => Input { ..input, formula: text }.allows(tree)
+    :relation(:equal) => text == "="
+    :relation(:not_equal) => text is "!=" | "≠"
+    :relation(:less) => text == "<"
+    :relation(:at_most) => text is "<=" | "≤"
+    :relation(:greater) => text == ">"
+    :relation(:at_least) => text is ">=" | "≥"
+    :joiner(:both) => text == "and" and input.names.meaning(text) is none
+    :joiner(:either) => text == "or" and input.names.meaning(text) is none
+    :open(_) => text is "(" | "[" | `{`
+    :close(_) => text is ")" | "]" | `}`
+    :end => text.is_empty()
+  }
+}
+
+// The tree has the pieces' sides, signs and joiners, in their order, and no others. It's also short
+// enough to recurse over.
+pub spec fn is_grouping_of(tree: Statement, pieces: [Piece]) -> Bool {
+  tree_parts(tree) == typed_parts(pieces, 0, pieces.size)
+    and (tree is :formula(_) or joins_sound_chains(tree))
+    and fits(tree, 200)
+}
+
+// No tree has an `unread` part, so a side that was never read can't be left out.
+pub spec type Part = side(Expr) | relation(Relation) | joiner(Joiner) | unread
+
+pub spec fn tree_parts(tree: Statement) -> [Part] {
+  match tree {
+    :formula(side) => [:side(side)]
+    :chain(first, links) => [Part.side(first)] + link_parts(links)
+    :joined(joiner, left, right) => tree_parts(left) + [Part.joiner(joiner)] + tree_parts(right)
+  }
+}
+
+pub spec fn link_parts(links: [Link]) -> [Part] {
+  links.flat_map(link => [Part.relation(link.relation), Part.side(link.side)])
+}
+
+pub spec fn typed_parts(pieces: [Piece], from: Int, to: Int) -> [Part] {
+  if 0 <= from <= to <= pieces.size {
+    pieces[from..to].flat_map(piece => piece_parts(piece.kind))
+  } else {
+    []
+  }
+}
+
+spec fn piece_parts(kind: PieceKind) -> [Part] {
+  match kind {
+    :unread => [:unread]
+    :side(tree) => [:side(tree)]
+    :relation(relation) => [:relation(relation)]
+    :joiner(joiner) => [:joiner(joiner)]
+    :open(_) | :close(_) | :end => []
+  }
+}
+
+pub spec fn joins_sound_chains(tree: Statement) -> Bool {
+  match tree {
+    :formula(_) => false
+    :chain(_, links) => links.size > 0 and is_sound_chain(links)
+    :joined(_, left, right) => joins_sound_chains(left) and joins_sound_chains(right)
+  }
+}
+
+// The chain doesn't point both ways, or have ≠ twice.
+pub spec fn is_sound_chain(links: [Link]) -> Bool {
+  every i, one in links {
+    every j, other in links {
+      not (one.relation is :less | :at_most and other.relation is :greater | :at_least)
+        and not (i != j and one.relation is :not_equal and other.relation is :not_equal)
+    }
+  }
+}
+
+// No path from the root to a chain has more than `levels` nodes.
+pub spec fn fits(tree: Statement, levels: Int) -> Bool {
+  levels > 0
+    and if tree is :joined(_, left, right) { fits(left, levels - 1) and fits(right, levels - 1) }
+}
