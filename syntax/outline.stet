@@ -1,11 +1,13 @@
 // Cuts a statement into its sides and the signs, joiners and brackets around them, without reading
 // any side.
 
-import unicode
 import ./expr { Expr }
-import ./names as naming { Names }
+import ./names as naming { Names, char_at }
+import ./readings { Input }
 import ./refusal { Refusal, Span }
+import ./rules { is_blank }
 import ./statement { Joiner, Relation }
+import ./statement_rules { end_before, is_spelled, is_terminated, means, spells }
 import ./tokens { Bracket }
 
 pub type PieceKind =
@@ -29,10 +31,27 @@ table sign(spelling: Str) -> Relation? {
   else        => none
 }
 
-pub fn cut(text: Str, names: Names) -> List<Piece> fails Refusal {
+pub fn cut(input: Input) -> List<Piece> fails Refusal {
+  claim if succeeds {
+    spells(result, input) and every piece in result { piece.kind is not :side(_) }
+  }
+
+  dividers = find_dividers(input)
   var pieces = List<Piece>(), at = 0
-  for divider in find_dividers(text, names) {
-    side = trimmed(text, Span { start: at, end: divider.span.start })
+  for index, divider in dividers {
+    invariant at == end_before(dividers, index) and at == end_before(pieces, pieces.size)
+    invariant every i, piece in pieces {
+      is_blank(input.formula, end_before(pieces, i), piece.span.start) and is_spelled(piece, input)
+    }
+
+    invariant every i, piece in pieces {
+      piece.kind is not :side(_)
+        and (piece.kind is :end) == (index == dividers.size and i == pieces.size - 1)
+    }
+
+    invariant pieces.size >= index
+
+    side = trimmed(input.formula, Span { start: at, end: divider.span.start })
     if side.start < side.end { pieces.push(Piece { kind: :unread, span: side }) }
     pieces.push(divider)
     at = divider.span.end
@@ -44,12 +63,18 @@ pub fn cut(text: Str, names: Names) -> List<Piece> fails Refusal {
 }
 
 // Finds every piece that isn't a side. A pair of brackets with no divider in it is part of a side.
-fn find_dividers(text: Str, names: Names) -> List<Piece> {
+fn find_dividers(input: Input) -> List<Piece> {
+  claim is_terminated(result) and are_dividers(result, input)
+  claim result[result.size - 1].span.end == input.formula.size
+
+  text = input.formula
   var dividers = List<Piece>(), at = 0
   while at < text.size {
     decreases text.size - at
+    invariant text.is_boundary(at) and are_dividers(dividers, input)
+    invariant every divider in dividers { divider.kind is not :end and divider.span.end <= at }
 
-    (kind, size) = leading_divider(text[at..], names)
+    (kind, size) = leading_divider(text[at..], input)
     if kind is some(:close(bracket)) and dividers.last()?.kind == :open(bracket) {
       _ = dividers.pop()
     } else if kind is some(found) {
@@ -65,16 +90,30 @@ fn find_dividers(text: Str, names: Names) -> List<Piece> {
   dividers
 }
 
+spec fn are_dividers(pieces: [Piece], input: Input) -> Bool {
+  every at, piece in pieces {
+    piece.kind is not :side(_)
+      and is_spelled(piece, input)
+      and end_before(pieces, at) <= piece.span.start
+  }
+}
+
 // The divider that the text starts with, if any, and how many bytes to move on by.
-fn leading_divider(text: Str, names: Names) -> (PieceKind?, Int) {
-  var rest = text
-  first = rest.next_char() else panic("the text isn't empty")
-  if naming.starts_name(first) {
-    word = tokens.leading_word(text)
-    return (joiner(word, names), word.size)
+fn leading_divider(text: Str, input: Input) -> (PieceKind?, Int) {
+  proved require not text.is_empty()
+
+  claim result.1 > 0 and text.is_boundary(result.1)
+  claim if result.0 is some(kind) {
+    kind is not :side(_) | :end and means(text[..result.1], kind, input)
   }
 
-  takes_equals = first is '<' | '>' | '!' and rest.starts_with("=")
+  first = first_char(text)
+  if naming.starts_name(first) {
+    word = tokens.leading_word(text)
+    return (joiner(word, input.names), word.size)
+  }
+
+  takes_equals = first is '<' | '>' | '!' and text.get(1) is some('=')
   size = if takes_equals { 2 } else { first.utf8_size() }
   if sign(text[..size]) is some(relation) { return (:relation(relation), size) }
 
@@ -93,9 +132,38 @@ fn joiner(word: Str, names: Names) -> PieceKind? {
 fn is_connective(piece: Piece) -> Bool { piece.kind is :relation(_) | :joiner(_) }
 
 fn trimmed(text: Str, span: Span) -> Span {
-  (spaces, rest) = unicode.split_prefix_where(text[span.start..span.end], c => c.is_space())
-  start = span.start + spaces.size
-  Span { start, end: start + unicode.split_suffix_where(rest, c => c.is_space()).0.size }
+  proved require text.slice(span.start, span.end) is not none
+
+  claim text.slice(result.start, result.end) is not none
+  claim is_blank(text, span.start, result.start) and is_blank(text, result.end, span.end)
+
+  var start = span.start, end = span.start, at = span.start
+  while at < span.end {
+    decreases span.end - at
+    invariant start <= end <= at <= span.end
+    invariant text.is_boundary(start) and text.is_boundary(end) and text.is_boundary(at)
+    invariant is_blank(text, span.start, start) and is_blank(text, end, at)
+
+    c = first_char(text[at..])
+    prove char_at(text, at) == c
+    proof tokens.char_ends_at_boundary(text, at, c)
+    at += c.utf8_size()
+    if not c.is_space() {
+      end = at
+    } else if start == end {
+      start = at
+      end = at
+    }
+  }
+
+  Span { start, end }
+}
+
+fn first_char(text: Str) -> Char {
+  proved require not text.is_empty()
+
+  var rest = text
+  rest.next_char() else panic("the text isn't empty")
 }
 
 fn check_brackets(pieces: [Piece]) {

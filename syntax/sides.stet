@@ -17,7 +17,7 @@ pub data ParsedStatement { pieces: List<Piece>, tree: Statement, doubts: List<Do
 pub data Doubt { ambiguity: Ambiguity, index: Size, side: Size?, span: Span }
 
 pub fn parse(input: Input) -> ParsedStatement fails Refusal {
-  var pieces = outline.cut(input.formula, input.names), doubts = List<Doubt>()
+  var pieces = outline.cut(input), doubts = List<Doubt>()
   for at in 0..pieces.size {
     if pieces[at].kind is not :unread { continue }
 

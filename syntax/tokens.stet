@@ -453,7 +453,7 @@ proof fn symbol_is_spelled(formula: Str, names: Names, at: Size, c: Char, kind: 
   char_ends_at_boundary(formula, at, c)
 }
 
-proof fn char_ends_at_boundary(formula: Str, at: Size, c: Char) {
+pub proof fn char_ends_at_boundary(formula: Str, at: Size, c: Char) {
   require char_at(formula, at) == c
 
   claim formula.is_boundary(at + c.utf8_size())
