@@ -10,8 +10,9 @@ import ./syntax/expr
 import ./syntax/names as naming
 import ./syntax/readings { Budget, Input, Parsed }
 import ./syntax/refusal
-import ./syntax/sides
+import ./syntax/sides { Doubt }
 import ./syntax/statement
+import ./syntax/statement_rules { is_reading_of }
 
 pub type Joiner = statement.Joiner
 
@@ -147,6 +148,52 @@ pub fn parse_statement(
   conventions: Conventions = Conventions {},
   max_ambiguities: Size = 100,
 ) -> StatementReading fails Refusal {
+  spec given = Input { formula: text, names, conventions }
+
+  claim terminates
+
+  // Every reading keeps the rules, and comes with its own echo.
+  claim if succeeds {
+    is_reading_of(result.tree, given) and result.echo == result.tree.echo()
+  }
+
+  claim if succeeds {
+    every warning in result.warnings { warning.is_sound(given) }
+  }
+
+  claim if succeeds {
+    sides.parse(given) returns first and result.tree == first.tree
+  }
+
+  // Each doubt gets a warning, which shows the statement with its side or its joiners read the
+  // other way.
+  claim if succeeds and sides.parse(given) returns first {
+    every doubt in first.doubts {
+      if doubt.side is some(at)
+          and given.part(first.pieces[at].span)
+            .parse(doubt.ambiguity.alone(doubt.index)) returns other {
+        sides.with_side(first.pieces, conventions, at, other.tree) returns whole
+          and shows(result.warnings, doubt, whole)
+      }
+    }
+  }
+
+  claim if succeeds and sides.parse(given) returns first {
+    every doubt in first.doubts {
+      if doubt.side is none {
+        sides.regroup(first.pieces, conventions, :position(doubt.index)) returns whole
+          and shows(result.warnings, doubt, whole)
+      }
+    }
+  }
+
+  // Only a doubt about a word can go without one.
+  claim if succeeds and sides.parse(given) returns first {
+    every doubt in first.doubts {
+      doubt.ambiguity.is_about_word() or result.warnings.any(warning => warning.is_about(doubt))
+    }
+  }
+
   input = Input { formula: text, names, conventions }
   first = sides.parse(input)
   if first.doubts.get(max_ambiguities) is some(excess) {
@@ -154,7 +201,23 @@ pub fn parse_statement(
   }
 
   var warnings = List<StatementWarning>(), budget = Budget { limit: max_ambiguities }
-  for doubt in first.doubts {
+  for index, doubt in first.doubts {
+    invariant every done in first.doubts[..index] {
+      if done.side is some(at)
+          and input.part(first.pieces[at].span)
+            .parse(done.ambiguity.alone(done.index)) returns other {
+        sides.with_side(first.pieces, conventions, at, other.tree) returns whole
+          and shows(warnings, done, whole)
+      }
+    }
+
+    invariant every done in first.doubts[..index] {
+      if done.side is none {
+        sides.regroup(first.pieces, conventions, :position(done.index)) returns whole
+          and shows(warnings, done, whole)
+      }
+    }
+
     other_tree = sides.reread(input, first.pieces, doubt, edit budget) else continue
     warnings.push(StatementWarning {
       question: doubt.ambiguity.question,
@@ -180,4 +243,16 @@ spec fn warns_of(warnings: [Warning], ambiguity: Ambiguity, other_tree: Expr) ->
   any warning in warnings {
     warning.is_about(ambiguity) and warning.other_tree == other_tree
   }
+}
+
+spec fn StatementWarning.is_sound(self, input: Input) -> Bool {
+  is_reading_of(@other_tree, input) and @other_echo == @other_tree.echo()
+}
+
+spec fn StatementWarning.is_about(self, doubt: Doubt) -> Bool {
+  @question == doubt.ambiguity.question and @span == doubt.span
+}
+
+spec fn shows(warnings: [StatementWarning], doubt: Doubt, other_tree: Statement) -> Bool {
+  any warning in warnings { warning.is_about(doubt) and warning.other_tree == other_tree }
 }

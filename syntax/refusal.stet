@@ -10,7 +10,11 @@ pub data Span { start: Size, end: Size }
 internal fn Span.through(self, last: Span) -> Span { Span { start: @start, end: last.end } }
 
 internal fn Span.shifted(self, offset: Size) -> Span {
-  Span { start: @start + offset, end: @end + offset }
+  Span { start: shifted(@start, offset), end: shifted(@end, offset) }
+}
+
+fn shifted(at: Size, offset: Size) -> Size {
+  Size.of(at + offset) else panic("a span is inside its text")
 }
 
 pub type Problem =
