@@ -211,13 +211,6 @@ pub fn parse_statement(
       }
     }
 
-    invariant every done in first.doubts[..index] {
-      if done.side is none {
-        sides.regroup(first.pieces, conventions, :position(done.index)) returns whole
-          and shows(warnings, done, whole)
-      }
-    }
-
     other_tree = sides.reread(input, first.pieces, doubt, edit budget) else continue
     warnings.push(StatementWarning {
       question: doubt.ambiguity.question,

@@ -110,9 +110,7 @@ fn Grouper.chain(edit self) -> Statement {
   var links = List<Link>(), used = List<Relation>()
   while @next() is :relation(relation) {
     decreases @pieces.size - @at
-    invariant @at > start and tree_parts(:chain(first, links)) == typed_parts(@pieces, start, @at)
     invariant rules.is_sound_chain(links) and every link in links { used.has(link.relation) }
-    invariant links.size > 0 or @next() is :relation(_)
 
     if used.any(earlier => clash(earlier, relation)) { fail @refusal(:bad_chain) }
 

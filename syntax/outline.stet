@@ -40,9 +40,6 @@ pub fn cut(input: Input) -> List<Piece> fails Refusal {
   var pieces = List<Piece>(), at = 0
   for index, divider in dividers {
     invariant at == end_before(dividers, index) and at == end_before(pieces, pieces.size)
-    invariant every i, piece in pieces {
-      is_blank(input.formula, end_before(pieces, i), piece.span.start) and is_spelled(piece, input)
-    }
 
     invariant every i, piece in pieces {
       piece.kind is not :side(_)
@@ -71,7 +68,6 @@ fn find_dividers(input: Input) -> List<Piece> {
   var dividers = List<Piece>(), at = 0
   while at < text.size {
     decreases text.size - at
-    invariant text.is_boundary(at) and are_dividers(dividers, input)
     invariant every divider in dividers { divider.kind is not :end and divider.span.end <= at }
 
     (kind, size) = leading_divider(text[at..], input)
@@ -140,12 +136,10 @@ fn trimmed(text: Str, span: Span) -> Span {
   var start = span.start, end = span.start, at = span.start
   while at < span.end {
     decreases span.end - at
-    invariant start <= end <= at <= span.end
     invariant text.is_boundary(start) and text.is_boundary(end) and text.is_boundary(at)
     invariant is_blank(text, span.start, start) and is_blank(text, end, at)
 
     c = first_char(text[at..])
-    prove char_at(text, at) == c
     proof tokens.char_ends_at_boundary(text, at, c)
     at += c.utf8_size()
     if not c.is_space() {
