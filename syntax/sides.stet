@@ -8,7 +8,9 @@ import ./outline { Piece }
 import ./readings { Budget, Input, Parsed }
 import ./refusal as refusing { Refusal, Span }
 import ./statement { Statement }
-import ./statement_rules { is_grouping_of, is_reading_of, is_terminated, spells }
+import ./statement_rules {
+  Part, is_grouping_of, is_reading_of, is_terminated, spells, tree_parts, typed_parts,
+}
 
 pub data ParsedStatement { pieces: List<Piece>, tree: Statement, doubts: List<Doubt> }
 
@@ -141,6 +143,13 @@ pub fn with_side(
   take tree: Expr,
 ) -> Statement {
   proved require is_terminated(pieces) and pieces.get(at)?.kind is some(:side(_))
+
+  claim if succeeds {
+    tree_parts(result)
+      == typed_parts(pieces, 0, at)
+        + [Part.side(old tree)]
+        + typed_parts(pieces, at + 1, pieces.size)
+  }
 
   var changed = copy pieces
   changed[at].kind = :side(tree)
