@@ -47,9 +47,10 @@ None.
 - Two signs in a row are refused with both as the span, even with a space between them. A `!` is only a sign straight before `=`.
 - A bad chain is refused at the first sign that makes it so. `=` and `≠` point neither way, so `a < b ≠ c` is accepted and `a < b = c > d` isn't.
 - A missing value is refused at the sign, joiner or bracket that stands in its place, or at the end of the text.
-- A joined formula's span has its brackets, but not the spaces around it.
+- The span of a joined formula, or of a side that's too deep, has its brackets but not the spaces around it.
+- A statement inside 400 or more pairs of brackets is refused as too deep. That refusal, like the one for too many joiners, has the whole text as its span.
 - A statement that's used as a value is refused as a misplaced symbol. The span is its first sign or joiner if a side or a sign comes before its brackets, as in `sin(x<1)`, and otherwise what follows them, as in `(x<1)+2`.
 - If a statement has several faults, those in its brackets and two signs in a row are reported first, then those inside a side, and then the rest.
 - Where both joiners are used directly inside the same brackets, or outside all brackets, there's one warning. Its span is the first joiner there that differs from the one before, and its reading regroups only those joiners.
 - That warning counts toward `max_ambiguities`, and all the sides share one allowance of further parses.
-- A text with no sign or joiner gets the reading or the refusal that `parse` gives it.
+- A text with no sign or joiner gets the reading or the problem that `parse` gives it.

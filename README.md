@@ -1,6 +1,6 @@
 # handmath
 
-A Stet package that parses formulas as people type them, such as `2xy + sin 3x` and `|a|b|c|`. You list the names and choose the conventions. You get an expression tree, a fully parenthesized echo, and a warning that shows the other reading wherever a convention settled a grouping.
+A Stet package that parses formulas as people type them, such as `2xy + sin 3x` and `|a|b|c|`, and statements such as `y=mx+b` and `x < -2 or x > 8`. You list the names and choose the conventions. You get an expression tree, a fully parenthesized echo, and a warning that shows the other reading wherever a convention settled a grouping.
 
 ## Using it
 Add this folder to your project with `stet add PATH local/handmath`.
@@ -21,7 +21,7 @@ fn main() {
 readers differ on where the divisor ends, so this could be ((1 / (2 * x)) + sin(y))
 ```
 
-demo/main.stet also underlines warnings, handles refusals and evaluates the tree. Build it with `stet build demo/main.stet -o tmp/demo`, and try `tmp/demo '6÷2(1+2)'`.
+demo/main.stet also underlines warnings, handles refusals and evaluates the tree, for formulas and statements. Build it with `stet build demo/main.stet -o tmp/demo`, and try `tmp/demo '6÷2(1+2)' 'x>0 and x<1 or y=2'`.
 
 | Type | What it is |
 |-|-|
@@ -30,11 +30,37 @@ demo/main.stet also underlines warnings, handles refusals and evaluates the tree
 | `Reading` | What `parse` returns: `tree`, `echo` and `warnings`. |
 | `Expr` | The tree: `number`, `variable`, `constant`, `negate`, `absolute`, `binary` or `call`. A number keeps its digits as text. |
 | `Warning` | Its `question`, the `span` where the readings part, and the whole formula read the other way, as `other_tree` and `other_echo`. |
-| `Refusal` | What `parse` fails with: a `problem` and its `span`. It prints as a message for whoever typed the formula. |
+| `Refusal` | What `parse` and `parse_statement` fail with: a `problem` and its `span`. It prints as a message for whoever typed the formula. |
 
 Formulas may use `+ - * / ^ **`, `− × · ÷`, `() [] {}`, bars, superscripts as in `x²`, and powers of functions as in `sin^2 x`. A span counts bytes. Two numbers side by side, as in `2 1/2`, are refused.
 
 A name never cuts a number. So if you declare `log2`, its argument is typed `log2 8` or `log2(8)`. With `log` declared too, `log28` is the log of 28, with no warning.
+
+## Statements
+`parse` refuses `y=2x`. To accept equations and inequalities too, call `parse_statement`, which takes the same arguments.
+
+```stet
+reading = handmath.parse_statement("-1 ≤ x<4 or y=2x", names)
+Console.print(reading.echo)  // (((-1) <= x < 4) or (y = (2 * x)))
+```
+
+| Type | What it is |
+|-|-|
+| `StatementReading`, `StatementWarning` | Like `Reading` and `Warning`, but each tree and echo is of the whole statement. Spans count from the start of the whole text. |
+| `Statement` | The tree: `formula(Expr)` for a lone formula, `chain(Expr, List<Link>)` for a first side and all that follows it, or `joined(Joiner, Statement, Statement)`. |
+| `Link` | A `relation`, and the `side` after it. |
+| `Relation` | `equal` for `=`, `less` for `<`, `greater` for `>`, `at_most` for `<=` or `≤`, `at_least` for `>=` or `≥`, and `not_equal` for `!=` or `≠`. |
+| `Joiner` | `both` for `and`, and `either` for `or`. |
+
+Each side is a formula, which is read just as it would be alone. Any kind of brackets may enclose a statement, but it's never a value, so `(x<1)+2` is refused.
+
+`and` and `or` join statements from the left. Each has to be a whole word in lower case, so `x<1or x>2` has a joiner and `xor` doesn't. A joiner beats a product of declared letters, but if you declare `and` or `or` itself, it's that name.
+
+| Refused | As | Type instead |
+|-|-|-|
+| `x == 2`, `x => 2` | `:adjacent_signs` | `x = 2`, `x >= 2` |
+| `1 < x > 3`, `a ≠ b ≠ 0` | `:bad_chain` | `1 < x and x > 3`, `a ≠ b and b ≠ 0` |
+| `x = 2 or 3` | `:joined_formula` | `x = 2 or x = 3` |
 
 ## Conventions
 Each field of `Conventions` has a `Question` of the same name, so you can choose which warnings to show.
@@ -51,12 +77,16 @@ Each field of `Conventions` has a `Question` of the same name, so you can choose
 | `overlapping_names` | `acosh x` | `:longest_first`, acos(hx) | `:longest_last`, a cosh(x) |
 | `trailing_number` | `x2` | `:factor`, x·2 | `:exponent`, x^2 |
 | `e_notation` | `2e-3`, if `e` is declared | `:declared_name`, 2·e − 3 | `:power_of_ten`, 2·10^-3 |
+| `joiners` | `A and B or C`, in a statement | `:and_tighter`, (A and B) or C | `:or_tighter`, A and (B or C) |
 
 ## Limits
 - An argument without brackets can't start with a plus sign, or with a minus sign after a power on the function's name. So `sin + x`, `sin^2 + cos^2 x` and `sin^n-1 x` are refused under every convention, as `:sign_starts_argument`. Type the missing argument, or brackets as in `sin^2(-x)` or `sin^(n-1) x`. A minus may follow an inverse, so `sin^-1 -0.5` is accepted, as `sin -x` is.
-- A tree may be 200 levels tall, so that it's safe to recurse over. Each term of a long sum adds a level.
+- A tree may be 200 levels tall, so that it's safe to recurse over. Each term of a long sum adds a level. In a statement, each side may be that tall, and so may the joiners and chains above them, where a chain is one level.
 - A formula may have 100 ambiguities, unless you pass `parse` another `max_ambiguities`. Each costs one more parse and one more tree. `2xy + sin 3x` takes about 3 µs, but 100 KB with 100 warnings takes a second and up to 500 MB, so limit the length of what strangers send.
 - One word's other reading may need other words to change too, as in `acosh^acosh2`. Finding those may take up to `max_ambiguities` more parses in all, and past that the formula is refused.
+- In a statement, both of those limits are for all the sides together, and a warning about joiners counts as an ambiguity.
+- `x=2, y=3` is refused, since the comma could mean `and` or `or`. Type the one that you mean.
+- `f(x) = x^2` needs `f` declared as a function. If `f` is a variable, the left side is `f * x`.
 
 ## What's proved and what's tested
 These are proved of `parse`, for its tree and for the other tree in each warning. syntax/rules.stet defines the terms.
@@ -71,8 +101,19 @@ Also proved:
 - **Bars that can be paired are never refused as unpaired,** given which of them have a value before or after, and which share a pair of brackets. Working that out, and the pairing itself, are only tested, against a search of all pairings.
 - **`parse` always ends, and no index or sum in it can fail.** The stack's depth, overflow of counters, and four assumptions that are written as `panic` calls are checked at run time. A fifth `panic`, in the pairing of bars, is proved to be out of reach.
 
+These are proved of `parse_statement`, for its tree and for the other tree in each warning. syntax/statement_rules.stet defines the terms.
+- **No side, sign or joiner is dropped, added or moved,** and a declared name is never taken for a joiner. Which other words are joiners, and how joiners and brackets group the chains, are only tested.
+- **Each side keeps the five rules that are proved of `parse`'s trees.**
+- **No chain points both ways or has `≠` twice, and no lone formula is joined.**
+- **No statement is over 200 levels tall above its sides,** and each comes with its own echo.
+
+Also proved of it:
+- **Each side of its tree is the tree that `parse` gives for that side's text alone.**
+- **Each question that a side raises alone gets a warning at its place in the whole text, with the statement that the other answer gives.** The exception for a word's letters is the same as above. The place and the reading of a warning about joiners are only tested, and so is that there are no other warnings.
+- **It always ends, and no index or sum in it can fail,** with the same checks at run time as `parse`, and three more `panic` calls.
+
 Only tested, on examples and on generated formulas, trees and names:
-- A sound formula is accepted, and is grouped as this page says. Each convention for a product, an argument or a power is tried with every kind of value around it.
-- The echo parses to the same tree, with no warnings, under all 1,024 combinations of conventions.
+- A sound formula or statement is accepted, and is grouped as this page says. Statements are compared with a model that's built from what `parse` makes of each side. Each convention for a product, an argument or a power is tried with every kind of value around it.
+- The echo parses to the same tree, with no warnings, under all 2,048 combinations of conventions. Each generated statement is tried under one of them, and one that raises every question under all.
 - If two conventions give different trees, there's a warning. Each warning changes one grouping, so if they differ in several, as in `1/2x + 1/3y` or `ln sin 2x`, none shows the other convention's whole reading.
 - A refusal says where the trouble is, and deep nesting is refused before the stack runs out.
