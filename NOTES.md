@@ -1,11 +1,11 @@
 # Notes
 
 ## Open questions
-None.
+- Should `2½` be read as the mixed number two and a half? The ticket says that a fraction needs no sign to multiply, which would silently make it 1, against rule 2. So it's refused, as `2 1/2` is, and so are `2 ½`, `½2`, `½¼` and `x²½`.
 
 ## Rules that must always hold
 1. A name that I declared is never read as several shorter names. But a name never cuts a number in two.
-2. Two numbers side by side are never multiplied silently.
+2. Two numbers side by side are never multiplied silently. A fraction character, such as `½`, is a number.
 3. If another convention would group my formula differently, I get a warning that shows the formula with that grouping changed.
 4. The echo parses to the same tree under every convention, with no warnings.
 5. Bars that can be paired are paired, and nothing that I typed is dropped or reordered.
@@ -13,11 +13,16 @@ None.
 7. A plus sign straight after a function's name, or either sign straight after its power, is never taken as the start of its argument. The one exception is a minus after an inverse.
 8. Each side of a statement has just the tree and the warnings that it has when parsed alone. Nothing on one side changes how another is read, and no side, sign or joiner is dropped or moved.
 9. Rules 1 to 7 hold for statements too.
+10. A fraction character is never pulled apart or rounded, in a formula, a statement or any warning.
 
 ## Other rules
 - An equation isn't a formula. `parse` refuses `=` and `<`, and reads `and` and `or` as letters. Only `parse_statement` reads statements.
 - `-x^2` is `-(x^2)`, `a^b^c` is `a^(b^c)` and `a/b/c` is `(a/b)/c`, under every convention and with no warning.
-- `2(3)` is a product, because its brackets say so.
+- `2(3)`, `2(½)` and `½(2)` are products, because their brackets say so.
+- A fraction character doesn't count as brackets. So in `sin ½x` and `e^½x`, the conventions say how far the argument and the exponent reach.
+- A fraction character that touches a variable, a constant, a closing bracket or a closing bar before it is a trailing number, so `(x+1)½` has the warning that `(x+1)2` has.
+- A function's power and its argument aren't multiplied, so either or both may be a fraction character. `sin^2½x` is the square of `sin(½x)`.
+- A fraction character ends a word, and is no part of a power of ten. So `2e-½` is `2e - ½`, and is refused if `e` isn't declared.
 - Names are matched exactly, with no folding of case or accents. A space always ends a name.
 - Spaces don't group, so `1/2 x` reads as `1/2x` does. But `x 2` and `2e - 3` have only their plain meanings.
 - A long name gives way if it would leave letters that aren't names. With `a`, `ab` and `bc`, `abc` is `a * bc`.
@@ -33,7 +38,7 @@ None.
 - Inside a bare argument, a divisor ends at the next function.
 - Bars aren't a function's brackets, so `ln|x|y` has a bare argument. They pair only within one pair of brackets and one argument.
 - A bar between a value and a plus sign closes, so `|x|+2|y|` is always a sum and has no warning, while `|x|-2|y|` has one. If the bars couldn't then be paired, as in `2|+3|`, any such bar in the same brackets may open.
-- A power on a function's name is one number, name or bracketed formula, with an optional sign. Only `-1`, spelled so, means the inverse, though it may be raised or bracketed. If the function has none, that's the refusal, whatever sign follows.
+- A power on a function's name is one number, fraction character, name or bracketed formula, with an optional sign. Only `-1`, spelled so, means the inverse, though it may be raised or bracketed. If the function has none, that's the refusal, whatever sign follows.
 - That power applies before one that follows the call's brackets, so `sin²(x)^0.5` is the root of a square.
 - A declared name beats a power of ten, so with `e2` declared, `3e2` is `3 * e2`.
 - If `e` or `E` isn't declared, `2e-3` or `2E-3` is a power of ten, with no warning. Its tree is `2 * 10^-3`.
@@ -42,7 +47,7 @@ None.
 - A formula is refused as too deep if the other reading in one of its warnings would be.
 
 ## Other rules for statements
-- A joiner is a whole word, and a word runs on through digits, points and `°`. So `x<1or x>2` has a joiner, but `xor`, `x1or`, `or2`, `1e3or` and `90°or` don't.
+- A joiner is a whole word, and a word runs on through digits, points and `°`. So `x<1or x>2` and `x<½or½<x` have a joiner, but `xor`, `x1or`, `or2`, `1e3or` and `90°or` don't.
 - A joiner beats a product of declared letters, with no warning. Declaring `and` or `or` makes that one a name, and leaves the other a joiner.
 - Two signs in a row are refused with both as the span, even with a space between them. A `!` is only a sign straight before `=`.
 - A bad chain is refused at the first sign that makes it so. `=` and `≠` point neither way, so `a < b ≠ c` is accepted and `a < b = c > d` isn't.
