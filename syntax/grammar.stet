@@ -148,7 +148,7 @@ fn Parser.implied_product(edit self, take left: Expr) -> Expr {
   claim if succeeds { @kept_numbers_apart(old @at) }
 
   previous = @tokens[@at - 1]
-  if previous.kind is :number(_) | :superscript(_) and @next() is :number(_) {
+  if (previous.kind.is_number() or previous.kind is :superscript(_)) and @next().is_number() {
     fail Refusal { problem: :adjacent_numbers, span: previous.span.through(@span()) }
   }
 
@@ -250,6 +250,7 @@ fn Parser.atom(edit self) -> Expr {
     :open(bracket) => return @enclosed(:close(bracket))
     :open_bar => return :absolute(@enclosed(:close_bar))
     :number(digits) => :number(digits)
+    :fraction(top, bottom) => :binary(:divide, :number(top), :number(bottom))
     :superscript(power) => power
     :variable(name) => :variable(name)
     :constant(name) => :constant(name)

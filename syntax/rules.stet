@@ -67,6 +67,7 @@ pub spec fn means(text: Str, kind: Kind, names: Names) -> Bool {
   match kind {
     :number(digits) =>
       text.bytes.all(byte => byte is '0'..='9' | '.') and (digits == text or digits == "0" + text)
+    :fraction(top, bottom) => fraction_terms(text) == (top, bottom)
     :variable(name) => name == text and names.meaning(text) is some(:variable)
     :constant(name) => name == text and names.meaning(text) is some(:constant)
     :function(function) => function.name == text and names.meaning(text) == :function(function)
@@ -83,6 +84,30 @@ pub spec fn means(text: Str, kind: Kind, names: Names) -> Bool {
     :comma => text == ","
     :bar | :open_bar | :close_bar => text == "|"
     :end => false
+  }
+}
+
+spec fn fraction_terms(text: Str) -> (Text, Text)? {
+  match text {
+    "½" => ("1", "2")
+    "⅓" => ("1", "3")
+    "⅔" => ("2", "3")
+    "¼" => ("1", "4")
+    "¾" => ("3", "4")
+    "⅕" => ("1", "5")
+    "⅖" => ("2", "5")
+    "⅗" => ("3", "5")
+    "⅘" => ("4", "5")
+    "⅙" => ("1", "6")
+    "⅚" => ("5", "6")
+    "⅐" => ("1", "7")
+    "⅛" => ("1", "8")
+    "⅜" => ("3", "8")
+    "⅝" => ("5", "8")
+    "⅞" => ("7", "8")
+    "⅑" => ("1", "9")
+    "⅒" => ("1", "10")
+    else => none
   }
 }
 
@@ -122,8 +147,8 @@ pub spec fn keeps_numbers_apart(tokens: [Token]) -> Bool {
 }
 
 pub spec fn joins_numbers(tokens: [Token], at: Int) -> Bool {
-  kind_at(tokens, at) is some(:number(_))
-    and kind_at(tokens, at - 1) is some(:number(_) | :superscript(_))
+  kind_at(tokens, at) is some(:number(_) | :fraction(_, _))
+    and kind_at(tokens, at - 1) is some(:number(_) | :fraction(_, _) | :superscript(_))
     and not is_function_power(tokens, at - 1)
 }
 
@@ -220,6 +245,7 @@ pub spec fn typed_marks(tokens: [Token], from: Int, to: Int) -> [Mark] {
 pub spec fn token_marks(kind: Kind) -> [Mark] {
   match kind {
     :number(digits) => [:number(digits)]
+    :fraction(top, bottom) => [:number(top), :slash, :number(bottom)]
     :superscript(power) => tree_marks(power)
     :variable(name) => [:variable(name)]
     :constant(name) => [:constant(name)]

@@ -12,7 +12,8 @@ pub type Bracket = round | square | curly
 
 pub type Kind =
   | number(Text)
-  | superscript(Expr)  // This always follows a power operator that has the same span.
+  | fraction(Text, Text)  // These are the numerator and the denominator of a character such as ¾.
+  | superscript(Expr)     // This always follows a power operator that has the same span.
   | variable(Text)
   | constant(Text)
   | function(Function)
@@ -26,12 +27,14 @@ pub type Kind =
   | close_bar
   | end
 
+pub fn Kind.is_number(self) -> Bool { self is :number(_) | :fraction(_, _) }
+
 pub fn Kind.starts_value(self) -> Bool {
-  self is :number(_) | :variable(_) | :constant(_) | :function(_) | :open(_) | :open_bar
+  @is_number() or self is :variable(_) | :constant(_) | :function(_) | :open(_) | :open_bar
 }
 
 pub fn Kind.ends_value(self) -> Bool {
-  self is :number(_) | :variable(_) | :constant(_) | :close(_) | :close_bar | :superscript(_)
+  @is_number() or self is :variable(_) | :constant(_) | :close(_) | :close_bar | :superscript(_)
 }
 
 pub data Token { kind: Kind, span: Span }
@@ -54,6 +57,28 @@ pub table symbol(c: Char) -> Kind? {
   ','                      => :comma
   '|'                      => :bar
   else                     => none
+}
+
+table fraction_kind(c: Char) -> Kind? {
+  '½'  => :fraction("1", "2")
+  '⅓'  => :fraction("1", "3")
+  '⅔'  => :fraction("2", "3")
+  '¼'  => :fraction("1", "4")
+  '¾'  => :fraction("3", "4")
+  '⅕'  => :fraction("1", "5")
+  '⅖'  => :fraction("2", "5")
+  '⅗'  => :fraction("3", "5")
+  '⅘'  => :fraction("4", "5")
+  '⅙'  => :fraction("1", "6")
+  '⅚'  => :fraction("5", "6")
+  '⅐'  => :fraction("1", "7")
+  '⅛'  => :fraction("1", "8")
+  '⅜'  => :fraction("3", "8")
+  '⅝'  => :fraction("5", "8")
+  '⅞'  => :fraction("7", "8")
+  '⅑'  => :fraction("1", "9")
+  '⅒'  => :fraction("1", "10")
+  else => none
 }
 
 pub fn scan(formula: Str, names: Names, edit referee: Referee) -> List<Token> {
@@ -147,6 +172,8 @@ fn Scanner.read_from(edit self, first: Char, edit referee: Referee) {
     @emit(:operator(:power), 2)
   } else if symbol(first) is some(kind) {
     proof symbol_is_spelled(@formula, @names, @at, first, kind)
+    @emit(kind, first.utf8_size())
+  } else if fraction_kind(first) is some(kind) {
     @emit(kind, first.utf8_size())
   } else {
     fail Refusal { problem: :unexpected_character(first), span: @span(first.utf8_size()) }

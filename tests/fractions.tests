@@ -1,0 +1,118 @@
+// Fraction characters, as in ½bh.
+
+import handmath { Conventions, Function, Names }
+import unicode
+import ./choices { convention_count, conventions }
+import ./helpers { stated }
+
+const names = Names(["b", "h", "m", "v", "x", "y"], ["e"], [Function("sin")])
+const fractions = "½⅓⅔¼¾⅕⅖⅗⅘⅙⅚⅐⅛⅜⅝⅞⅑⅒".char_list()
+
+// The echo and each warning, or else the refusal.
+fn answer(formula: Str, chosen: Conventions = Conventions {}) -> List<Text> {
+  reading = handmath.parse(formula, names, chosen) catch e {
+    return ["{e.problem} at {e.span.start}..{e.span.end}"]
+  }
+
+  [reading.echo] + reading.warnings.map(warning => {
+    "{warning.question} at {warning.span.start}..{warning.span.end}: {warning.other_echo}"
+  })
+}
+
+// An answer that has no warning, and is the same under every convention.
+fn settled(formula: Str) -> Text {
+  first = answer(formula)[0]
+  for choice in 0..convention_count { expect answer(formula, conventions(choice)) == [first] }
+  first
+}
+
+test "each fraction has the value that Unicode gives it, and the reading of that in brackets" {
+  for fraction in fractions {
+    typed_out = unicode.nfkd("({fraction})").replace("\u{2044}", "/")
+    expect handmath.parse("{fraction}", names) == handmath.parse(typed_out, names)
+  }
+}
+
+test settled {
+  "½bh"       => "(((1 / 2) * b) * h)"
+  "½mv²"      => "(((1 / 2) * m) * (v ^ 2))"
+  "-¾(x+1)"   => "((-(3 / 4)) * (x + 1))"
+  "⅓+⅒"       => "((1 / 3) + (1 / 10))"
+  "x/⅔"       => "(x / (2 / 3))"
+  "½^x"       => "((1 / 2) ^ x)"
+  "½²"        => "((1 / 2) ^ 2)"
+  "½|x|"      => "((1 / 2) * |x|)"
+  "|½|"       => "|(1 / 2)|"
+  "x ½"       => "(x * (1 / 2))"
+  "sin ½"     => "sin(1 / 2)"
+  "sin^½ x"   => "((sin(x)) ^ (1 / 2))"
+  "sin^-½|x|" => "((sin(|x|)) ^ (-(1 / 2)))"
+  "sin^½-x"   => "sign_starts_argument at 6..7"
+  "½+"        => "missing_value at 3..3"
+}
+
+test answer {
+  "sin ½x" => ["sin((1 / 2) * x)", "argument at 6..7: (sin(1 / 2) * x)"]
+  "e^½x"   => ["((e ^ (1 / 2)) * x)", "exponent at 4..5: (e ^ ((1 / 2) * x))"]
+  "y/⅓x"   => ["(y / ((1 / 3) * x))", "divisor at 5..6: ((y / (1 / 3)) * x)"]
+}
+
+test "the characters that only look like fractions stay refused" {
+  c: Char = each('⅟', '↉', '\u{2044}')
+  expect handmath.parse("{c}x", names) fails handmath.Refusal {
+    problem: :unexpected_character(c),
+    span: handmath.Span { start: 0, end: 3 },
+  }
+}
+
+test "a fraction is never multiplied by a number beside it" {
+  expect settled("2½") == "adjacent_numbers at 0..3"
+  expect settled("2 ½") == "adjacent_numbers at 0..4"
+  expect settled("½2") == "adjacent_numbers at 0..3"
+  expect settled("½.5") == "adjacent_numbers at 0..4"
+  expect settled("½⅓") == "adjacent_numbers at 0..5"
+  expect settled("x²½") == "adjacent_numbers at 1..5"
+  expect settled("2e-3½") == "adjacent_numbers at 3..6"
+}
+
+test "brackets may part a fraction from a number, and a function's power needs none" {
+  expect settled("2(½)") == "(2 * (1 / 2))"
+  expect settled("½(2)") == "((1 / 2) * 2)"
+  expect settled(each("sin²½", "sin^2½")) == "((sin(1 / 2)) ^ 2)"
+  expect settled("sin^½ 2") == "((sin(2)) ^ (1 / 2))"
+}
+
+test "a fraction is no part of a power of ten" {
+  expect settled("½e-3") == "(((1 / 2) * e) - 3)"
+  expect settled("2e-½") == "((2 * e) - (1 / 2))"
+  expect handmath.parse(each("½E-3", "2E-½"), names) fails handmath.Refusal {
+    problem: :unknown_name("E"),
+    ..,
+  }
+}
+
+test "a fraction is no part of a name" {
+  for fraction in fractions {
+    for name in ["{fraction}", "x{fraction}"] {
+      expect Names([name]) fails handmath.NameError.unwritable(name)
+    }
+  }
+}
+
+test "a statement may have fractions, even against a joiner" {
+  expect stated("y=¾x+3", names) == ["(y = (((3 / 4) * x) + 3))"]
+  expect stated("x<½or x=⅞", names) == ["((x < (1 / 2)) or (x = (7 / 8)))"]
+  expect stated("x<½or½<x", names) == ["((x < (1 / 2)) or ((1 / 2) < x))"]
+  expect stated("⅓<2½", names) == ["⅓<«2½»: adjacent_numbers"]
+  expect stated("⅓<sin ½x", names)
+    == ["((1 / 3) < sin((1 / 2) * x))", "⅓<sin ½«x»: ((1 / 3) < (sin(1 / 2) * x))"]
+}
+
+test "a fraction is two levels tall" {
+  tallest = handmath.parse("-".repeat(198) + "½", names)
+  expect handmath.parse(tallest.echo, names) == tallest
+  expect handmath.parse("-".repeat(199) + "½", names) fails handmath.Refusal {
+    problem: :too_deep,
+    ..,
+  }
+}
