@@ -212,12 +212,12 @@ fn Parser.raise(edit self, take base: Expr) -> Expr {
   base
 }
 
-// x2 and (x+1)2 are often what's left of a square after it's been pasted.
+// x2 and (x+1)2 are often what's left of a square after it's been pasted, and x½ of a root.
 fn Parser.has_trailing_number(self) -> Bool {
   proved require @at > 0
 
   previous = @tokens[@at - 1]
-  @next() is :number(_)
+  @next().is_number()
     and previous.span.end == @span().start
     and previous.kind is :variable(_) | :constant(_) | :close(_) | :close_bar
 }

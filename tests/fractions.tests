@@ -57,6 +57,14 @@ test answer {
   "y/⅓x"   => ["(y / ((1 / 3) * x))", "divisor at 5..6: ((y / (1 / 3)) * x)"]
 }
 
+test "a fraction that touches a value follows the convention for x2" {
+  expect answer("x½") == ["(x * (1 / 2))", "trailing_number at 1..3: (x ^ (1 / 2))"]
+  expect answer("x½", Conventions { trailing_number: :exponent })
+    == ["(x ^ (1 / 2))", "trailing_number at 1..3: (x * (1 / 2))"]
+  expect answer("2e½", Conventions { e_notation: :power_of_ten })
+    == ["((2 * e) * (1 / 2))", "trailing_number at 2..4: (2 * (e ^ (1 / 2)))"]
+}
+
 test "the characters that only look like fractions stay refused" {
   c: Char = each('⅟', '↉', '\u{2044}')
   expect handmath.parse("{c}x", names) fails handmath.Refusal {
@@ -97,6 +105,12 @@ test "a fraction is no part of a name" {
       expect Names([name]) fails handmath.NameError.unwritable(name)
     }
   }
+}
+
+test "a name that ends in a digit stays whole before a fraction" {
+  numbered = Names(["x", "x1"], [], [Function("log"), Function("log2")])
+  expect stated("log2½", numbered) == ["log2(1 / 2)"]
+  expect stated("x1½", numbered) == ["(x1 * (1 / 2))", "x1«½»: (x1 ^ (1 / 2))"]
 }
 
 test "a statement may have fractions, even against a joiner" {

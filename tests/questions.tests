@@ -21,7 +21,8 @@ data Value { typed: Text, tree: Expr }
 
 fn Value.new(typed: Str, tree: Expr) -> Value { Value { typed, tree } }
 
-const numbers: List<Value> = [Value("2", two), Value(".5", :number("0.5"))]
+const decimals: List<Value> = [Value("2", two), Value(".5", :number("0.5"))]
+const numbers = decimals + [Value("⅔", over(two, :number("3")))]
 
 const letters: List<Value> = [
   Value("x", x),
@@ -194,7 +195,7 @@ test "a number that touches any other value asks whether it's an exponent" {
 
 test "an e between a number and a signed whole number is a power of ten, or asks if it's declared" {
   sign = each("+", "-", "−", "–")
-  for number in numbers {
+  for number in decimals {
     scaled = times(number.tree, raised(:number("10"), if sign == "+" { two } else { :negate(two) }))
     sum: Expr =
       :binary(if sign == "+" { :add } else { :subtract }, times(number.tree, :constant("e")), two)
@@ -205,6 +206,6 @@ test "an e between a number and a signed whole number is a power of ten, or asks
 
 fn first_token_marked(typed: Str) -> Text {
   token =
-    ["pi", "°", ".5", "ln", "max"].first_where(long => typed.starts_with(long)) else typed[..1]
+    ["pi", "°", ".5", "⅔", "ln", "max"].first_where(long => typed.starts_with(long)) else typed[..1]
   "«{token}»{typed[token.size..]}"
 }
