@@ -77,7 +77,7 @@ test "and in long formulas, even if e is a function" (seed: Int) {
   var rng = random.new(seed)
   words = [
     "pqr", "pqr", "uvw", "uvw", "pqruvw", "uvwpqr", "ab1", "ab1e3", "ab1E3", "abg", "2e-3",
-    "2e+2e3", "2", "x", "f", "(pqr)", "(x,x)",
+    "2e+2e3", "2", "½", "x", "f", "(pqr)", "(x,x)",
   ]
   joints = ["", " ", "^", "^", "^-", "|", "|", "²|", "^(x)|", "-", "/", "+", "²-"]
   for names in [

@@ -1,8 +1,10 @@
 // Fraction characters, as in ½bh.
 
 import handmath { Conventions, Function, Names }
+import random
 import unicode
-import ./choices { convention_count, conventions }
+import ./choices { Choice, convention_count, conventions }
+import ./drawing { random_formula }
 import ./helpers { stated }
 
 const names = Names(["b", "h", "m", "v", "x", "y"], ["e"], [Function("sin")])
@@ -128,5 +130,26 @@ test "a fraction is two levels tall" {
   expect handmath.parse("-".repeat(199) + "½", names) fails handmath.Refusal {
     problem: :too_deep,
     ..,
+  }
+}
+
+// Nothing can pull 777 apart, and it takes as many bytes as ⅔ does.
+test "a fraction gets the readings and the refusals that a whole number gets" (
+  seed: Int,
+  choice: Choice,
+) {
+  var rng = random.new(seed)
+  templates = [
+    "__", "__", "_ _", "_+_", "_-_", "_*_", "_/_", "_^_", "-_", "_²", "(_)", "|_|", "|_|_|_|",
+    "sin_", "sin(_)", "sin^__", "sin^-_ _",
+  ]
+  for _ in 0..50 {
+    drawn = random_formula(edit rng, ["⅔", "⅔", "x", "y", " 2 "], templates, 3)
+
+    // Two whole numbers would run together. It takes two passes to part three or more.
+    formula = drawn.replace("⅔⅔", "⅔ ⅔").replace("⅔⅔", "⅔ ⅔")
+    whole = answer(formula.replace("⅔", "777"), conventions(choice))
+    expected = whole.map(line => line.replace("sin(777)", "sin(2 / 3)").replace("777", "(2 / 3)"))
+    expect (formula, answer(formula, conventions(choice))) == (formula, expected)
   }
 }

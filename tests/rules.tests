@@ -73,7 +73,7 @@ test "the rules hold for informal formulas" (seed: Int) {
   set_time_limit(120s)
   var rng = random.new(seed)
   names = school_names()
-  values = ["2", "1", ".5", "x", "a", "h", "e", "pi", "2e-3", "1E2"]
+  values = ["2", "1", ".5", "½", "⅒", "x", "a", "h", "e", "pi", "2e-3", "1E2"]
   templates = [
     "__", "_ _", "___", "_+_", "_-_", "_*_", "_/_", "_^_", "-_", "_²", "(_)", "|_|", "|_|_|_|",
     "sin_", "cos _", "ln(_)", "sin^2 _", "cos^-1 _", "acosh_", "max(_,_)",
@@ -110,7 +110,7 @@ test "the rules hold whatever is declared, even names that look like parts of nu
 
   // The fourth kind isn't declared.
   names = Names(kinds[0], kinds[1], kinds[2].map(name => Function(name, inverse: kinds[2][0])))
-  values = kinds[0] + kinds[1] + kinds[2] + ["2", "2", "2e-1"]
+  values = kinds[0] + kinds[1] + kinds[2] + ["2", "2", "2e-1", "¾"]
   templates = ["__", "__", "___", "_ _", "_-_", "_/_", "_^_", "_^-1_", "_²", "(_)", "|_|"]
   for _ in 0..50 {
     formula = random_formula(edit rng, values, templates, 2)
@@ -121,7 +121,7 @@ test "the rules hold whatever is declared, even names that look like parts of nu
 test "the rules hold for any jumble of characters" (seed: Int) {
   var rng = random.new(seed)
   names = school_names()
-  chars = (`xxx22eE1.°√+-−*·/÷^()[]{}||,²⁻_'₁é≤😀 ` + "\u{a0}\u{304}\u{0}").char_list()
+  chars = (`xxx22eE1.½⅞⅟°√+-−*·/÷^()[]{}||,²⁻_'₁é≤😀 ` + "\u{a0}\u{304}\u{0}").char_list()
   for _ in 0..200 {
     formula = List.filled_by(rng.below(7), _ => "{chars[rng.below(chars.size)]}").join("")
     check_rules(formula, names, rng.below(convention_count), rng.below(convention_count))
@@ -198,7 +198,7 @@ test "a sign before any argument is refused, unless it's a minus with no power t
   templates = [
     "sin~_", "√~_", "cos^-1~ _", "cos⁻¹~ _", "cos**−1~ _", "cos^(-1)~ _", "cos^-[1]~ _",
     "cos^2! _", "cos²! _", "cos⁻²! _", "cos**n! _", "cos^+pi! _", "cos^1! _", "cos^-1.0! _",
-    "cos^(_)! _", "cos^-[_]! _", "cos^(1-1)! _", "max²!(_,_)",
+    "cos^½! _", "cos^-⅓! _", "cos^(_)! _", "cos^-[_]! _", "cos^(1-1)! _", "max²!(_,_)",
     "_ _", "_+_", "_-_", "_/_", "_^_", "(_)", "(+_)", "(|-_|)",
   ]
   for _ in 0..10 {
@@ -231,7 +231,8 @@ test "adjacent numbers are refused wherever they stand, under every convention" 
   set_time_limit(120s)
   names = school_names()
   before = each("", "-", "x", "1/", "1/x", "x^", "sin", "sin x/", "|", "1e", "1E-")
-  formula = before + each("2 3", "2\t.5", "2²3") + if before == "|" { "|" } else { "" }
+  numbers = each("2 3", "2\t.5", "2²3", "2½", "2 ⅓", "2²½", "2*½3", "2*½⅓")
+  formula = before + numbers + if before == "|" { "|" } else { "" }
   for choice in 0..convention_count {
     expect handmath.parse(formula, names, conventions(choice)) fails handmath.Refusal {
       problem: :adjacent_numbers,

@@ -11,7 +11,7 @@ data Model { text: Text, echo: Text, others: List<Other> }
 data Other { question: Question, span: Span, echo: Text }
 
 fn random_side(edit rng: random.Rng, choice: Choice) -> Model {
-  values = ["2", "1", ".5", "x", "a", "h", "e", "pi", "2e-3", "1E2", "acosh"]
+  values = ["2", "1", ".5", "½", "⅒", "x", "a", "h", "e", "pi", "2e-3", "1E2", "acosh"]
   templates = [
     "__", "_ _", "_+_", "_-_", "_*_", "_/_", "_^_", "-_", "_²", "(_)", "[_]_", "|_|", "|_|_|_|",
     "sin_", "ln(_)", "cos^-1 _", "acosh_", "max(_,_)",
