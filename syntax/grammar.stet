@@ -4,7 +4,9 @@ import ./conventions { Question, Referee }
 import ./expr { Expr, Operator, max_height }
 import ./names as naming { Function, Names }
 import ./refusal { Refusal, Span }
-import ./rules { Mark, is_terminated, joins_numbers, keeps_numbers_apart, token_marks, tree_marks }
+import ./rules {
+  Fraction, Mark, is_terminated, joins_numbers, keeps_numbers_apart, token_marks, tree_marks,
+}
 import ./tokens as scanning { Kind, Token }
 
 // The brackets and bars have to be paired already.
@@ -17,6 +19,7 @@ pub fn group(tokens: [Token], names: Names, edit referee: Referee) -> Expr fails
   claim if succeeds { keeps_numbers_apart(tokens) }
   claim if succeeds { rules.has_no_stray_sign(tokens) }
   claim if succeeds { rules.keeps_order(result, tokens) }
+  claim if succeeds { rules.keeps_fractions_whole(result, tokens) }
 
   too_deep = Refusal {
     problem: :too_deep,
@@ -60,12 +63,26 @@ spec fn Parser.has_added(self, before: [Mark], after: [Mark], from: Int) -> Bool
   rules.marks_agree(@tokens, after, before + rules.typed_marks(@tokens, from, @at))
 }
 
+spec fn Parser.count_since(self, fraction: Fraction, from: Int) -> Int {
+  fraction.count_before(@tokens, @at) - fraction.count_before(@tokens, from)
+}
+
 spec fn Parser.has_read(self, tree: Expr, from: Int) -> Bool {
-  @at > from and @has_added([], tree_marks(tree), from)
+  @at > from
+    and @has_added([], tree_marks(tree), from)
+    and every fraction: Fraction { fraction.count_in(tree) >= @count_since(fraction, from) }
 }
 
 spec fn Parser.has_extended(self, left: Expr, tree: Expr, from: Int) -> Bool {
-  @has_added(tree_marks(left), tree_marks(tree), from)
+  @has_added(tree_marks(left), tree_marks(tree), from) and every fraction: Fraction {
+    fraction.count_in(tree) >= fraction.count_in(left) + @count_since(fraction, from)
+  }
+}
+
+spec fn Parser.has_kept_fractions(self, trees: [Expr], from: Int) -> Bool {
+  every fraction: Fraction {
+    trees.sum(tree => fraction.count_in(tree)) >= @count_since(fraction, from)
+  }
 }
 
 fn Parser.next(self) -> read Kind { @tokens[@at].kind }
@@ -268,6 +285,10 @@ fn Parser.enclosed(edit self, closing: Kind) -> Expr {
     @at > old @at and @has_added([], tree_marks(result) + token_marks(closing), old @at + 1)
   }
 
+  claim if succeeds {
+    every fraction: Fraction { fraction.count_in(result) >= @count_since(fraction, old @at) }
+  }
+
   @at += 1
   tree = @sum()
   @close(closing)
@@ -281,11 +302,14 @@ fn Parser.enclosed_list(edit self, closing: Kind) -> List<Expr> {
     @at > old @at and @has_added([], result.flat_map(tree => tree_marks(tree)), old @at)
   }
 
+  claim if succeeds { @has_kept_fractions(result, old @at) }
+
   @at += 1
   var trees: List<Expr> = [@sum()]
   while @eat(:comma) {
     decreases @tokens.size - @at
     invariant @has_added([], trees.flat_map(tree => tree_marks(tree)), old @at)
+    invariant @has_kept_fractions(trees, old @at)
     invariant old @at < @at
     invariant every at in old @at + 1..@at { not joins_numbers(@tokens, at) }
 
@@ -319,9 +343,16 @@ fn Parser.call(edit self, function: Function) -> Expr {
   if power is not :negate(:number("1")) { return @applied(function, name_span, power) }
 
   // Few people mean 1/sin x by sin^-1 x, so that's no fallback for a missing inverse.
+  prove @has_added([], [], old @at)
   span = name_span.through(@tokens[@at - 1].span)
   inverse = function.inverse else fail Refusal { problem: :no_inverse(function.name), span }
-  @applied(@names.function(inverse) else panic("Names.new checks each inverse"), span)
+  spec start = @at
+  tree = @applied(@names.function(inverse) else panic("Names.new checks each inverse"), span)
+  prove @has_added([], tree_marks(tree), start)
+  prove rules.typed_marks(@tokens, old @at, @at)
+    == rules.typed_marks(@tokens, old @at, start) + rules.typed_marks(@tokens, start, @at)
+  prove @has_added([], tree_marks(tree), old @at)
+  tree
 }
 
 // The power on the name is part of the call, so sin²(x)^0.5 is the root of a square.
@@ -337,6 +368,13 @@ fn Parser.applied(
 
   claim if succeeds {
     @has_added([Mark.function(function.name)] + power_marks, tree_marks(result), old @at)
+  }
+
+  claim if succeeds {
+    every fraction: Fraction {
+      in_power = if (old name_power) is some(power) { fraction.count_in(power) } else { 0 }
+      fraction.count_in(result) >= in_power + @count_since(fraction, old @at)
+    }
   }
 
   // The sign may follow an argument that was left out, as in sin + x, or be meant for the power, as

@@ -18,6 +18,7 @@ pub spec fn accounts_for(tokens: [Token], tree: Expr, formula: Str, names: Names
     and keeps_numbers_apart(tokens)
     and has_no_stray_sign(tokens)
     and keeps_order(tree, tokens)
+    and keeps_fractions_whole(tree, tokens)
 }
 
 // The tokens are the text up to `end`, in order, with only spaces left out. A superscript shares
@@ -263,6 +264,42 @@ spec fn operator_marks(operator: Operator) -> [Mark] {
     :divide => [:slash]
     :add | :multiply | :power => []
   }
+}
+
+// The tree has a whole copy of each fraction character, for each time that it was typed. It may
+// have more, since a fraction can also be typed out.
+pub spec fn keeps_fractions_whole(tree: Expr, tokens: [Token]) -> Bool {
+  every fraction: Fraction {
+    fraction.count_in(tree) >= fraction.count_before(tokens, tokens.size)
+  }
+}
+
+pub spec data Fraction { top: Text, bottom: Text }
+
+// How many subtrees divide just this numerator by just this denominator.
+pub spec fn Fraction.count_in(self, tree: Expr) -> Int {
+  claim result >= 0
+
+  match tree {
+    :number(_) | :variable(_) | :constant(_) => 0
+    :negate(operand) | :absolute(operand) => @count_in(operand)
+    :binary(_, left, right) => {
+      is_copy = tree is :binary(:divide, :number(top), :number(bottom))
+        and self == Fraction { top, bottom }
+      @count_in(left) + @count_in(right) + if is_copy { 1 } else { 0 }
+    }
+    :call(_, arguments) => arguments.sum(argument => @count_in(argument))
+  }
+}
+
+pub spec fn Fraction.count_before(self, tokens: [Token], end: Int) -> Int {
+  decreases end
+
+  if end <= 0 { return 0 }
+
+  is_copy = kind_at(tokens, end - 1) is some(:fraction(top, bottom))
+    and self == Fraction { top, bottom }
+  @count_before(tokens, end - 1) + if is_copy { 1 } else { 0 }
 }
 
 // This says one harm without mentioning tokens: digits and spaces alone, as in 2 3, are never read

@@ -45,3 +45,20 @@ test "an e can only become a ten after a number" {
   tokens = tokens_at([(x, 0, 1), (:times_ten_to, 1, 2)])
   claim not spells(tokens, "xe", 2, declared)
 }
+
+const half: Kind = :fraction("1", "2")
+
+test "a fraction can't be rounded or given other numbers" {
+  claim means("½", half, declared)
+  claim not means("½", :number("0.5"), declared)
+  claim not means("⅓", half, declared)
+}
+
+test "a fraction that's pulled apart doesn't count, even with its numbers in order" {
+  tokens = tokens_at([(half, 0, 2), (x, 2, 3)])
+  whole: Expr = :binary(:multiply, :binary(:divide, :number("1"), :number("2")), :variable("x"))
+  apart: Expr = :binary(:divide, :number("1"), :binary(:multiply, :number("2"), :variable("x")))
+  claim Fraction { top: "1", bottom: "2" }.count_before(tokens, tokens.size) == 1
+  claim Fraction { top: "1", bottom: "2" }.count_in(whole) == 1
+  claim Fraction { top: "1", bottom: "2" }.count_in(apart) == 0
+}
