@@ -67,12 +67,6 @@ pub proof fn declared_looks_like_name(names: Names, text: Str, start: Int, end: 
   prove every at in start..end { char_at(text, at) == char_at(text[start..end], at - start) }
 }
 
-pub proof fn char_in_slice(text: Str, start: Int, end: Int, at: Int) {
-  require 0 <= start <= at < end <= text.size, text.is_boundary(end)
-
-  claim char_at(text, at) == char_at(text.bytes[start..end], at - start)
-}
-
 proof fn char_is_listed(text: Str, at: Int) {
   claim if char_at(text, at) is some(c) { utf8_chars(text).has(Int(c)) }
 

@@ -136,11 +136,9 @@ fn trimmed(text: Str, span: Span) -> Span {
   var start = span.start, end = span.start, at = span.start
   while at < span.end {
     decreases span.end - at
-    invariant text.is_boundary(start) and text.is_boundary(end) and text.is_boundary(at)
     invariant is_blank(text, span.start, start) and is_blank(text, end, at)
 
     c = first_char(text[at..])
-    proof tokens.char_ends_at_boundary(text, at, c)
     at += c.utf8_size()
     if not c.is_space() {
       end = at

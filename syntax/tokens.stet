@@ -156,8 +156,6 @@ fn Scanner.read_from(edit self, first: Char, edit referee: Referee) {
     if is_name_at(@formula, @names, @at, end) {
       naming.starts_name(first) and first is not '0'..='9' | '.'
     }
-  } by {
-    naming.declared_looks_like_name(@names, @formula, @at, end)
   }
 
   if first.is_space() {
@@ -217,12 +215,6 @@ fn Scanner.read_superscript(edit self) {
 
   if digits.is_empty() {
     fail Refusal { problem: :misplaced_symbol, span: @span(size) }
-  }
-
-  prove every at in 0..size {
-    char_at(@formula.bytes[@at..@at + size], at) == char_at(@formula, @at + at)
-  } by {
-    naming.char_in_slice(@formula, @at, @at + size, @at + at)
   }
 
   power: Expr = if is_negative { :negate(:number(digits)) } else { :number(digits) }
@@ -480,7 +472,7 @@ proof fn symbol_is_spelled(formula: Str, names: Names, at: Size, c: Char, kind: 
   char_ends_at_boundary(formula, at, c)
 }
 
-pub proof fn char_ends_at_boundary(formula: Str, at: Size, c: Char) {
+proof fn char_ends_at_boundary(formula: Str, at: Size, c: Char) {
   require char_at(formula, at) == c
 
   claim formula.is_boundary(at + c.utf8_size())
