@@ -32,7 +32,9 @@ demo/main.stet also underlines warnings, handles refusals and evaluates the tree
 | `Warning` | Its `question`, the `span` where the readings part, and the whole formula read the other way, as `other_tree` and `other_echo`. |
 | `Refusal` | What `parse` and `parse_statement` fail with: a `problem` and its `span`. It prints as a message for whoever typed the formula. |
 
-Formulas may use `+ - * / ^ **`, `− × · ÷`, `() [] {}`, bars, superscripts as in `x²`, and powers of functions as in `sin^2 x`. A span counts bytes. Two numbers side by side, as in `2 1/2`, are refused.
+Formulas may use `+ - * / ^ **`, `− × · ÷`, `() [] {}`, bars, superscripts as in `x²`, the fraction characters `½ ⅓ ⅔ ¼ ¾ ⅕ ⅖ ⅗ ⅘ ⅙ ⅚ ⅐ ⅛ ⅜ ⅝ ⅞ ⅑ ⅒`, and powers of functions as in `sin^2 x`. A span counts bytes. Two numbers side by side, as in `2 1/2`, are refused.
+
+A fraction character is one value, with the tree and the echo of that fraction in brackets. So `½x` is `((1 / 2) * x)` under every convention. It counts as a number, so `2½` and `½2` are refused, and `x½` has the warning that `x2` has. For a mixed number, type `(2+½)`. The characters `⅟`, `↉` and `⁄` can't be used.
 
 A name never cuts a number. So if you declare `log2`, its argument is typed `log2 8` or `log2(8)`. With `log` declared too, `log28` is the log of 28, with no warning.
 
@@ -75,13 +77,13 @@ Each field of `Conventions` has a `Question` of the same name, so you can choose
 | `call_power` | `ln(x)^2` | `:of_result`, (ln x)^2 | `:of_argument`, ln(x^2) |
 | `bars` | `\|a\|b\|c\|` | `:side_by_side`, (\|a\|)b(\|c\|) | `:nested`, \|a(\|b\|)c\| |
 | `overlapping_names` | `acosh x` | `:longest_first`, acos(hx) | `:longest_last`, a cosh(x) |
-| `trailing_number` | `x2` | `:factor`, x·2 | `:exponent`, x^2 |
+| `trailing_number` | `x2`, and so with `x½` | `:factor`, x·2 | `:exponent`, x^2 |
 | `e_notation` | `2e-3`, if `e` is declared | `:declared_name`, 2·e − 3 | `:power_of_ten`, 2·10^-3 |
 | `joiners` | `A and B or C`, in a statement | `:and_tighter`, (A and B) or C | `:or_tighter`, A and (B or C) |
 
 ## Limits
 - An argument without brackets can't start with a plus sign, or with a minus sign after a power on the function's name. So `sin + x`, `sin^2 + cos^2 x` and `sin^n-1 x` are refused under every convention, as `:sign_starts_argument`. Type the missing argument, or brackets as in `sin^2(-x)` or `sin^(n-1) x`. A minus may follow an inverse, so `sin^-1 -0.5` is accepted, as `sin -x` is.
-- A tree may be 200 levels tall, so that it's safe to recurse over. Each term of a long sum adds a level. In a statement, each side may be that tall, and so may the joiners and chains above them, where a chain is one level.
+- A tree may be 200 levels tall, so that it's safe to recurse over. Each term of a long sum adds a level, and a fraction character is two levels tall. In a statement, each side may be that tall, and so may the joiners and chains above them, where a chain is one level.
 - A formula may have 100 ambiguities, unless you pass `parse` another `max_ambiguities`. Each costs one more parse and one more tree. `2xy + sin 3x` takes about 3 µs, but 100 KB with 100 warnings takes a second and up to 500 MB, so limit the length of what strangers send.
 - One word's other reading may need other words to change too, as in `acosh^acosh2`. Finding those may take up to `max_ambiguities` more parses in all, and past that the formula is refused.
 - In a statement, both of those limits are for all the sides together, and a warning about joiners counts as an ambiguity.
@@ -91,7 +93,8 @@ Each field of `Conventions` has a `Question` of the same name, so you can choose
 ## What's proved and what's tested
 These are proved of `parse`, for its tree and for the other tree in each warning. syntax/rules.stet defines the terms.
 - **A declared name is never read as several shorter pieces,** unless it would end inside a number, as `log10` would in `log100`.
-- **No formula with two numbers side by side is accepted,** unless they're a function's power and its argument, as in `sin^2 3x`.
+- **No formula with two numbers side by side is accepted,** unless they're a function's power and its argument, as in `sin^2 3x`. A fraction character counts as a number.
+- **A fraction character is never pulled apart or rounded:** the tree divides just its numerator by just its denominator, at least as often as the character was typed. If the same fraction is also typed out, as in `½x + 1/2`, it's only tested that the character is the one that stays whole.
 - **No reading has a plus sign straight after a function's name, or either sign straight after a power on it that has no brackets,** apart from a minus after the power `-1`. Powers in brackets, as in `sin^(n)-x`, are only tested. So are which superscript means `-1`, and that the refusal points at the sign.
 - **Nothing is dropped, added or moved.** The tree has the numbers, names, minus signs, division signs and bars that were typed, in their order, except that an `e` or `E` after a number may become the `10` of a power of ten. If a formula has a power on a function's name, it's only proved that each appears as often as was typed, and that leaves out functions, minus signs and `1`, which `cos^-1` replaces. Plus signs, products, powers, brackets and the values of superscripts are only tested.
 - **No tree is over 200 levels tall,** and each comes with its own echo.
@@ -103,7 +106,7 @@ Also proved:
 
 These are proved of `parse_statement`, for its tree and for the other tree in each warning. syntax/statement_rules.stet defines the terms.
 - **No side, sign or joiner is dropped, added or moved,** and a declared name is never taken for a joiner. Which other words are joiners, and how joiners and brackets group the chains, are only tested.
-- **Each side keeps the five rules that are proved of `parse`'s trees.**
+- **Each side keeps the six rules that are proved of `parse`'s trees.**
 - **No chain points both ways or has `≠` twice, and no lone formula is joined.**
 - **No statement is over 200 levels tall above its sides,** and each comes with its own echo.
 
@@ -113,7 +116,7 @@ Also proved of it:
 - **It always ends, and no index or sum in it can fail,** with the same checks at run time as `parse`, and three more `panic` calls.
 
 Only tested, on examples and on generated formulas, trees and names:
-- A sound formula or statement is accepted, and is grouped as this page says. Statements are compared with a model that's built from what `parse` makes of each side. Each convention for a product, an argument or a power is tried with every kind of value around it.
+- A sound formula or statement is accepted, and is grouped as this page says. Statements are compared with a model that's built from what `parse` makes of each side. Each convention for a product, an argument or a power is tried with every kind of value around it. A fraction character is grouped as a whole number in its place would be, apart from being no part of a word or a power of ten.
 - The echo parses to the same tree, with no warnings, under all 2,048 combinations of conventions. Each generated statement is tried under one of them, and one that raises every question under all.
 - If two conventions give different trees, there's a warning. Each warning changes one grouping, so if they differ in several, as in `1/2x + 1/3y` or `ln sin 2x`, none shows the other convention's whole reading.
 - A refusal says where the trouble is, and deep nesting is refused before the stack runs out.

@@ -6,7 +6,7 @@ import math
 import unicode
 
 const samples: List<Text> = [
-  "2xy + sin 3x", "|a|b|c|", "6÷2(1+2)", "sin²x + cos⁻¹0", "2 1/2",
+  "2xy + sin 3x", "|a|b|c|", "6÷2(1+2)", "sin²x + cos⁻¹0", "½ab", "2 1/2",
   "y=ax+b", "0 ≤ 1/2x < 1", "x>0 and x<1 or y=2", "x = 2 or 3",
 ]
 
