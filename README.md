@@ -91,32 +91,42 @@ Each field of `Conventions` has a `Question` of the same name, so you can choose
 - `f(x) = x^2` needs `f` declared as a function. If `f` is a variable, the left side is `f * x`.
 
 ## What's proved and what's tested
-These are proved of `parse`, for its tree and for the other tree in each warning. syntax/rules.stet defines the terms.
+The proofs say what an accepted reading can't get wrong. They don't say that a sound formula is accepted, or that it's grouped as you meant. Those are only tested. syntax/rules.stet and syntax/statement_rules.stet define the terms.
+
+### Proved of formulas
+These six rules hold for the tree that `parse` returns, and for the other tree in each warning.
 - **A declared name is never read as several shorter pieces,** unless it would end inside a number, as `log10` would in `log100`.
-- **No formula with two numbers side by side is accepted,** unless they're a function's power and its argument, as in `sin^2 3x`. A fraction character counts as a number.
-- **A fraction character is never pulled apart or rounded:** the tree divides just its numerator by just its denominator, at least as often as the character was typed. If the same fraction is also typed out, as in `½x + 1/2`, it's only tested that the character is the one that stays whole.
-- **No reading has a plus sign straight after a function's name, or either sign straight after a power on it that has no brackets,** apart from a minus after the power `-1`. Powers in brackets, as in `sin^(n)-x`, are only tested. So are which superscript means `-1`, and that the refusal points at the sign.
-- **Nothing is dropped, added or moved.** The tree has the numbers, names, minus signs, division signs and bars that were typed, in their order, except that an `e` or `E` after a number may become the `10` of a power of ten. If a formula has a power on a function's name, it's only proved that each appears as often as was typed, and that leaves out functions, minus signs and `1`, which `cos^-1` replaces. Plus signs, products, powers, brackets and the values of superscripts are only tested.
-- **No tree is over 200 levels tall,** and each comes with its own echo.
+- **Two numbers side by side are never accepted,** unless they're a function's power and its argument, as in `sin^2 3x`. A fraction character counts as a number.
+- **A fraction character is never pulled apart or rounded.** If the same fraction is also typed out, as in `½x + 1/2`, it's only proved that one of the two stays whole.
+- **A function's argument never starts with a sign that Limits rules out,** as in `sin + x` or `sin^n-1 x`. That's only tested after a power in brackets, as in `sin^(n)-x`.
+- **No number, name, minus sign, division sign or bar is dropped, added or moved,** except that the `e` of `2e-3` may become `10`. Plus signs, products, powers, commas and brackets are only tested, and so are the digits and the sign of a superscript.
+  - Less is proved of a formula that has a power on a function's name anywhere, as in `sin^2 x` or `cos^-1 x`. Its variables, constants, division signs, bars and numbers other than `1` each appear as often as they were typed. Their order is only tested, and so are all its functions, minus signs and `1`s.
+- **No tree is over 200 levels tall.**
 
-Also proved:
-- **Each question that a convention answers is recorded, and gets a warning with the tree that the other answer gives.** The exception is a question about a word's letters, when changing that answer alone leaves no formula. Finding other words to change with it is only tested, against trying every set of answers. It's also only tested that the parser asks wherever it should, and that the other answer gives another tree.
-- **Bars that can be paired are never refused as unpaired,** given which of them have a value before or after, and which share a pair of brackets. Working that out, and the pairing itself, are only tested, against a search of all pairings.
-- **`parse` always ends, and no index or sum in it can fail.** The stack's depth, overflow of counters, and four assumptions that are written as `panic` calls are checked at run time. A fifth `panic`, in the pairing of bars, is proved to be out of reach.
+These hold for `parse` as a whole.
+- **Whenever the parser consults a convention, you get a warning.** The exception is a word's split or the `e` of `2e-3`, if changing that alone leaves no formula. Finding other words to change with it is only tested.
+- **Bars that can be paired are never refused as unpaired,** given which of them have a value before or after, and which share a pair of brackets. Working that out, and the pairing itself, are only tested.
 
-These are proved of `parse_statement`, for its tree and for the other tree in each warning. syntax/statement_rules.stet defines the terms.
-- **No side, sign or joiner is dropped, added or moved,** and a declared name is never taken for a joiner. Which other words are joiners, and how joiners and brackets group the chains, are only tested.
-- **Each side keeps the six rules that are proved of `parse`'s trees.**
+### Proved of statements
+These hold for the tree that `parse_statement` returns, and for the other tree in each warning.
+- **No side, sign or joiner is dropped, added or moved,** and a declared name is never taken for a joiner. Which other words are joiners is only tested.
+- **Each side keeps the six rules for formulas.**
 - **No chain points both ways or has `≠` twice, and no lone formula is joined.**
-- **No statement is over 200 levels tall above its sides,** and each comes with its own echo.
+- **No statement is over 200 levels tall above its sides.**
 
-Also proved of it:
-- **Each side of its tree is the tree that `parse` gives for that side's text alone.**
-- **Each question that a side raises alone gets a warning at its place in the whole text, with the statement that the other answer gives.** The exception for a word's letters is the same as above. The place and the reading of a warning about joiners are only tested, and so is that there are no other warnings.
-- **It always ends, and no index or sum in it can fail,** with the same checks at run time as `parse`, and three more `panic` calls.
+These hold for `parse_statement` as a whole.
+- **Each side of the returned tree is just what `parse` makes of that side alone.**
+- **Each warning that a side gets alone is given at its place in the whole text,** with the other sides unchanged. That's only tested if the warning needs other words to change too.
+- **Whenever the parser consults `joiners`, you get a warning.**
 
-Only tested, on examples and on generated formulas, trees and names:
-- A sound formula or statement is accepted, and is grouped as this page says. Statements are compared with a model that's built from what `parse` makes of each side. Each convention for a product, an argument or a power is tried with every kind of value around it. A fraction character is grouped as a whole number in its place would be, apart from being no part of a word or a power of ten.
-- The echo parses to the same tree, with no warnings, under all 2,048 combinations of conventions. Each generated statement is tried under one of them, and one that raises every question under all.
-- If two conventions give different trees, there's a warning. Each warning changes one grouping, so if they differ in several, as in `1/2x + 1/3y` or `ln sin 2x`, none shows the other convention's whole reading.
+### Proved of both
+- **The parser always ends, and no index or sum in it can fail.** Nothing is proved about how much time or memory it takes. The stack's depth, overflow of counters, and seven assumptions that are written as `panic` calls are checked at run time.
+- **Each echo is printed from the tree that comes with it.** That it's printed correctly is only tested.
+
+### Only tested
+These are tried on examples, and on generated formulas, statements, trees and names.
+- A sound formula or statement is accepted, and is grouped as this page and your conventions say. That includes joiners, brackets and fraction characters.
+- The parser consults a convention wherever this page says that one applies. If two conventions give different trees, there's a warning, and a statement has no extra ones.
+- A warning points at the right place, and shows the right other reading. Each warning changes one grouping, so if two conventions differ in several, as in `1/2x + 1/3y` or `ln sin 2x`, none shows the other convention's whole reading.
+- The echo parses to the same tree, with no warnings, under every convention. Generated formula trees are tried under all 2,048 combinations of conventions. So is one statement that raises every question, and each generated statement is tried under one combination.
 - A refusal says where the trouble is, and deep nesting is refused before the stack runs out.
