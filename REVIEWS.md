@@ -1,5 +1,34 @@
 # Reviews
 
+## 2027-01-08, second review, of commit b6bba6a
+I found no new bug in the package, and one small one in the demo. The code hasn't changed since the review below, so its two bugs are still open. I saw the second again, at 1.1 GB.
+
+### Bugs
+**1. The demo panics on a number that's too large for a float.**
+- Input: `tmp/demo $(python3 -c 'print("9" * 309)') 'x+1'`. With 308 nines, it works.
+- Right answer: a value or a message, and then the reading of `x+1`. Rule 6 in NOTES.md says that nothing typed gives a crash, and the demo answers `10^309` with "That's Infinity".
+- What it did: it printed the right echo, stopped with `Panic at demo/main.stet:84 "a number is written in decimal"`, and exited with 101. It never read `x+1`. Few would type this, but the demo is the only example of evaluating a tree, so callers will copy it.
+
+### For the owner to decide
+None of these breaks a rule in SPEC.md, README.md or NOTES.md, but each could hurt a user. The conventions are the defaults.
+- **A power on a function's name takes the argument's digits, with no warning.** `sin^23x`, typed for sin²(3x), is `sin(x)^23`. `tan^-12x`, typed for arctan(2x), is `tan(x)^-12`.
+- **A first pair of brackets always ends the argument, with no warning.** `sin (π/2)x` is `sin(π/2) * x`, and `√(x+1)(x-1)` is `√(x+1) * (x-1)`. So whoever retypes `sin ½x` as `sin (1/2)x` gets another tree, and loses the warning.
+- **A pasted inverse or base becomes a factor.** `tan-1(x)` is `tan(-1 * x)`. With `log` declared but not `log2`, `log2(8)` is `log(2 * 8)`. Each has one warning, about the argument, which shows `tan(-1) * x` or `log(2) * 8`, and not what was meant.
+- **Two notations from print are products, with no warning.** `2·5`, with a raised decimal point, is `2 * 5`. `2³√8`, typed for twice a cube root, is `2^3 * √8`.
+- **The demo compares floats exactly.** It calls `0.1+0.2=0.3` and `sin pi=0` false, and `1/0=2/0` true. A quiz program that copied it would mark right answers wrong.
+
+### What I tried
+- The package as another project gets it by `stet add`, with both of README.md's examples, and the demo on empty, invalid and very large arguments.
+- About 130 texts by hand, with Unicode spaces, invisible characters, subscripts, primes and faulty bars, and 13 sets of odd, bad or repeated names.
+- 1.2 million texts, of which 303,000 were accepted. They were the plausible sequences of up to six of 14 tokens, and longer ones at random.
+  - None was refused because of a warning's other reading, and only the conventions about words changed whether one was accepted.
+  - `parse_statement` agreed with `parse` on each. Outer brackets, other kinds of bracket or space, and other spellings of an operator changed no reading or warning.
+  - Where a convention had one warning, changing it gave that warning's reading. The exceptions were conventions about words, which can leave no formula. The 173,000 echoes in warnings each parsed back to themselves.
+- 145,000 readings of words, over 1,500 drawn sets of overlapping names, against a search of every split. The split, the refusal and whether there's a warning all agreed.
+- 60,000 texts with bars, functions and powers, against every pairing. None that could be paired was refused, except where bars are the power on a function's name, which NOTES.md rules out.
+- Deep nesting where there's little stack: 16 shapes up to 200,000 deep in a task, and 12 shapes up to 20,000 deep as JavaScript and as Wasm. None crashed. I didn't try a browser.
+- 17 more shapes of 60 to 100 KB, under the defaults, with nested powers, bars, overlapping words and joiners. None took over 3 s.
+
 ## 2027-01-08, of commit 36740a1
 I found no wrong reading, missing warning or panic. I found two bugs in what a long formula costs.
 
