@@ -18,6 +18,7 @@ pub fn group(tokens: [Token], names: Names, edit referee: Referee) -> Expr fails
   claim if succeeds { result.fits(max_height) }
   claim if succeeds { keeps_numbers_apart(tokens) }
   claim if succeeds { rules.has_no_stray_sign(tokens) }
+  claim if succeeds { rules.sets_off_long_powers(tokens) }
   claim if succeeds { rules.keeps_order(result, tokens) }
   claim if succeeds { rules.keeps_fractions_whole(result, tokens) }
 
@@ -51,6 +52,11 @@ type Parser { tokens: [Token], names: read Names, at: Size, referee: Referee }
   claim every method {
     if succeeds {
       every at in old @at..@at { not rules.is_before_stray_sign(@tokens, at) }
+    }
+  }
+  claim every method {
+    if succeeds {
+      every at in old @at..@at { not rules.is_before_run_on_power(@tokens, at) }
     }
   }
 

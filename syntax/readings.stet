@@ -21,7 +21,8 @@ pub fn Input.part(self, span: Span) -> Input {
 pub data Parsed { tree: Expr, asked: List<Ambiguity> }
 
 // The tree cuts up no declared name or fraction, multiplies no adjacent numbers, starts no argument
-// with a stray sign, and drops or moves nothing. It's also short enough to recurse over.
+// with a stray sign or straight after a long power, and drops or moves nothing. It's also short
+// enough to recurse over.
 pub spec fn Input.allows(self, tree: Expr) -> Bool {
   rules.is_reading_of(tree, @formula, @names) and tree.fits(200)
 }

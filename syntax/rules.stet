@@ -17,6 +17,7 @@ pub spec fn accounts_for(tokens: [Token], tree: Expr, formula: Str, names: Names
     and keeps_names_whole(tokens, formula, names)
     and keeps_numbers_apart(tokens)
     and has_no_stray_sign(tokens)
+    and sets_off_long_powers(tokens)
     and keeps_order(tree, tokens)
     and keeps_fractions_whole(tree, tokens)
 }
@@ -180,6 +181,30 @@ pub spec fn is_before_stray_sign(tokens: [Token], name: Int) -> Bool {
 
   is_operator_at(tokens, power + 1, :add)
     or (is_operator_at(tokens, power + 1, :subtract) and not is_inverse)
+}
+
+// If the power on a function's name is a typed number of several digits, then a space or an opening
+// bracket comes straight after it.
+pub spec fn sets_off_long_powers(tokens: [Token]) -> Bool {
+  every at in 0..tokens.size { not is_before_run_on_power(tokens, at) }
+}
+
+pub spec fn is_before_run_on_power(tokens: [Token], name: Int) -> Bool {
+  is_signed = is_operator_at(tokens, name + 2, :add) or is_operator_at(tokens, name + 2, :subtract)
+  at = if is_signed { name + 3 } else { name + 2 }
+  kind_at(tokens, name) is some(:function(_))
+    and is_operator_at(tokens, name + 1, :power)
+    and tokens.get(at) is some(power)
+    and is_long_number(power)
+    and tokens.get(at + 1) is some(next)
+    and next.span.start == power.span.end
+    and next.kind is not :open(_)
+}
+
+// Every number has several digits, unless it's typed as 2 or .5 is.
+spec fn is_long_number(token: Token) -> Bool {
+  size = token.span.end - token.span.start
+  token.kind is :number(digits) and digits.size > 1 and (size > 2 or not digits.has('.'))
 }
 
 spec fn is_operator_at(tokens: [Token], at: Int, operator: Operator) -> Bool {

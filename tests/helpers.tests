@@ -44,14 +44,18 @@ pub fn letter_names() -> Names {
 // Every lower-case letter is declared, as a graphing tool would have it.
 pub fn alphabet_names(more_variables: [Str] = []) -> Names {
   letters = "a b c d f g h i j k l m n o p q r s t u v w x y z".words().list()
-  Names(letters + more_variables, ["e", "π", "°"], [
-    Function("sin"),
-    Function("cos"),
-    Function("floor"),
-    Function("atan"),
-    Function("tan", inverse: "atan"),
-    Function("max", :at_least(2)),
-  ])
+  Names(
+    letters + more_variables,
+    ["e", "π", "°"],
+    [
+      Function("sin"),
+      Function("cos"),
+      Function("floor"),
+      Function("atan"),
+      Function("tan", inverse: "atan"),
+      Function("max", :at_least(2)),
+    ],
+  )
 }
 
 // A statement's echo and then each warning's place and reading, or else its refused part and

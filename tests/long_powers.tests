@@ -1,7 +1,9 @@
 // In cos^22x, the text can't say where the power ends and the argument starts.
 
 import handmath { Conventions, Question, Refusal }
-import ./choices { convention_count, conventions }
+import random
+import ./choices { Choice, convention_count, conventions }
+import ./drawing { pick, random_formula }
 import ./helpers { alphabet_names, marked, readings }
 
 const names = alphabet_names()
@@ -55,4 +57,33 @@ test echo_and_warnings {
 test "no warning shows a split that would put such a power on a function's name" {
   expect readings("acosh^2x").has("(a * ((cosh(x)) ^ 2))")
   expect readings("acosh^22x") == ["acos((h ^ 22) * x)", "acos(h ^ (22 * x))", "(acos(h ^ 22) * x)"]
+}
+
+test "a power is read as if it were bracketed, unless its digits could be the argument's" (
+  seed: Int,
+  choice: Choice,
+) {
+  var rng = random.new(seed)
+  chosen = conventions(choice)
+  templates = ["_ _", "_+_", "_*_", "_/_", "_^_", "-_", "(_)", "(|_|)", "sin _", "max(_,_)"]
+  for _ in 0..50 {
+    around = random_formula(edit rng, ["2x", "y", "(3)", "#"], templates, 2)
+    (before, rest) = around.cut('#')
+    after = (rest else continue).replace("#", "y")
+    head = before + pick(edit rng, ["tan^", "tan ** ", "tan^-", "tan^ − ", "tan^+"])
+    power = pick(edit rng, ["1", "2", ".5", "01", "10", "22", "0.5", ".25", "1.0", "10.5", "123"])
+    gap = pick(edit rng, ["", "", " ", "\u{a0}"])
+    argument = pick(edit rng, ["x", "π", "½", "|x|", "cos x", "floor(x)", "(x)", "[2x]", `{x}`])
+
+    tail = gap + argument + after
+    is_bare = argument[0] is not '(' | '[' | '{'
+    expected = if power.bytes.count(byte => byte.is_digit()) > 1 and gap == "" and is_bare {
+      "{head}«{power}»{tail}: {advice}"
+    } else {
+      handmath.parse("{head}({power}){tail}", names, chosen).echo
+    }
+
+    expect (head + power + tail, answer(head + power + tail, chosen))
+      == (head + power + tail, expected)
+  }
 }
