@@ -12,8 +12,9 @@
 6. Whatever is typed, I get a reading or a refusal that says where the trouble is, and never a crash.
 7. A plus sign straight after a function's name, or either sign straight after its power, is never taken as the start of its argument. The one exception is a minus after an inverse.
 8. Each side of a statement has just the tree and the warnings that it has when parsed alone. Nothing on one side changes how another is read, and no side, sign or joiner is dropped or moved.
-9. Rules 1 to 7 hold for statements too.
+9. Rules 1 to 7 and 11 hold for statements too.
 10. A fraction character is never pulled apart or rounded, in a formula, a statement or any warning.
+11. No reading or warning has a typed power of several digits on a function's name that runs straight into a bare argument.
 
 ## Other rules
 - An equation isn't a formula. `parse` refuses `=` and `<`, and reads `and` and `or` as letters. Only `parse_statement` reads statements.
@@ -30,7 +31,7 @@
 - A word's split is chosen before the grammar is. If the chosen split makes no formula, the formula is refused.
 - A word's warning changes as few other words as it takes to make a formula, and there's no warning only if no such change does. The same goes for the `e` of `2e-3`. If that search needs more than `max_ambiguities` further parses in all, the formula is refused as too ambiguous.
 - A split that neither choice of `overlapping_names` gives gets no warning. With `hx` declared, `acoshx` is `acos(hx)` from either end, and `a cosh(x)` isn't shown.
-- A warning never shows a reading whose sign is refused, so `acosh+x` has no warning, and `acosh-x` has one.
+- A warning never shows a reading whose sign or power is refused. So `acosh+x` and `acosh^22x` have no warning about their letters, and `acosh-x` has one.
 - A variable before a bracket is a factor, and never a call.
 - A minus sign belongs to the first factor, so `-2x` is `(-2) * x`. A leading plus sign is dropped, unless it would start a bare argument.
 - An exponent ends at a written operator or a function, and one that's bracketed or raised takes no more factors.
@@ -39,6 +40,7 @@
 - Bars aren't a function's brackets, so `ln|x|y` has a bare argument. They pair only within one pair of brackets and one argument.
 - A bar between a value and a plus sign closes, so `|x|+2|y|` is always a sum and has no warning, while `|x|-2|y|` has one. If the bars couldn't then be paired, as in `2|+3|`, any such bar in the same brackets may open.
 - A power on a function's name is one number, fraction character, name or bracketed formula, with an optional sign. Only `-1`, spelled so, means the inverse, though it may be raised or bracketed. If the function has none, that's the refusal, whatever sign follows.
+- Only the digits that were typed count toward a power's several, so `sin^.5x` is accepted and `sin^0.5x` is refused.
 - That power applies before one that follows the call's brackets, so `sin²(x)^0.5` is the root of a square.
 - A declared name beats a power of ten, so with `e2` declared, `3e2` is `3 * e2`.
 - If `e` or `E` isn't declared, `2e-3` or `2E-3` is a power of ten, with no warning. Its tree is `2 * 10^-3`.

@@ -83,6 +83,7 @@ Each field of `Conventions` has a `Question` of the same name, so you can choose
 
 ## Limits
 - An argument without brackets can't start with a plus sign, or with a minus sign after a power on the function's name. So `sin + x`, `sin^2 + cos^2 x` and `sin^n-1 x` are refused under every convention, as `:sign_starts_argument`. Type the missing argument, or brackets as in `sin^2(-x)` or `sin^(n-1) x`. A minus may follow an inverse, so `sin^-1 -0.5` is accepted, as `sin -x` is.
+- A typed power of several digits on a function's name can't touch an argument that has no brackets, since `cos^22x` may mean cos²2x. So that and `tan^-12x` are refused under every convention, as `:power_touches_argument`. Put a space after the power, as in `cos^2 2x` or `cos^22 x`, or brackets around the argument.
 - A tree may be 200 levels tall, so that it's safe to recurse over. Each term of a long sum adds a level, and a fraction character is two levels tall. In a statement, each side may be that tall, and so may the joiners and chains above them, where a chain is one level.
 - A formula may have 100 ambiguities, unless you pass `parse` another `max_ambiguities`. Each costs one more parse and one more tree. `2xy + sin 3x` takes about 3 µs, but 100 KB with 100 warnings takes a second and up to 500 MB, so limit the length of what strangers send.
 - One word's other reading may need other words to change too, as in `acosh^acosh2`. Finding those may take up to `max_ambiguities` more parses in all, and past that the formula is refused.
@@ -94,11 +95,12 @@ Each field of `Conventions` has a `Question` of the same name, so you can choose
 The proofs say what an accepted reading can't get wrong. They don't say that a sound formula is accepted, or that it's grouped as you meant. Those are only tested. syntax/rules.stet and syntax/statement_rules.stet define the terms.
 
 ### Proved of formulas
-These six rules hold for the tree that `parse` returns, and for the other tree in each warning.
+These seven rules hold for the tree that `parse` returns, and for the other tree in each warning.
 - **A declared name is never read as several shorter pieces,** unless it would end inside a number, as `log10` would in `log100`.
 - **Two numbers side by side are never accepted,** unless they're a function's power and its argument, as in `sin^2 3x`. A fraction character counts as a number.
 - **A fraction character is never pulled apart or rounded.** If the same fraction is also typed out, as in `½x + 1/2`, it's only proved that one of the two stays whole.
 - **A function's argument never starts with a sign that Limits rules out,** as in `sin + x` or `sin^n-1 x`. That's only tested after a power in brackets, as in `sin^(n)-x`.
+- **A typed power of several digits on a function's name never touches an argument that has no brackets,** so `cos^22x` is never accepted.
 - **No number, name, minus sign, division sign or bar is dropped, added or moved,** except that the `e` of `2e-3` may become `10`. Plus signs, products, powers, commas and brackets are only tested, and so are the digits and the sign of a superscript.
   - Less is proved of a formula that has a power on a function's name anywhere, as in `sin^2 x` or `cos^-1 x`. Its variables, constants, division signs, bars and numbers other than `1` each appear as often as they were typed. Their order is only tested, and so are all its functions, minus signs and `1`s.
 - **No tree is over 200 levels tall.**
@@ -110,7 +112,7 @@ These hold for `parse` as a whole.
 ### Proved of statements
 These hold for the tree that `parse_statement` returns, and for the other tree in each warning.
 - **No side, sign or joiner is dropped, added or moved,** and a declared name is never taken for a joiner. Which other words are joiners is only tested.
-- **Each side keeps the six rules for formulas.**
+- **Each side keeps the seven rules for formulas.**
 - **No chain points both ways or has `≠` twice, and no lone formula is joined.**
 - **No statement is over 200 levels tall above its sides.**
 

@@ -340,8 +340,8 @@ fn Parser.call(edit self, function: Function) -> Expr {
   @at += 1
   if not @eat(:operator(:power)) { return @applied(function, name_span) }
 
-  // The power in sin^2x is one value, since what follows it is the argument.
-  power = @signed_atom()
+  power = @name_power()
+  prove every at in old @at..@at { not rules.is_before_run_on_power(@tokens, at) }
 
   // The power moves behind the argument, so from here on marks are only counted.
   prove rules.raises_function(@tokens)
@@ -350,15 +350,49 @@ fn Parser.call(edit self, function: Function) -> Expr {
 
   // Few people mean 1/sin x by sin^-1 x, so that's no fallback for a missing inverse.
   prove @has_added([], [], old @at)
+  prove every fraction: Fraction { @count_since(fraction, old @at) <= 0 }
   span = name_span.through(@tokens[@at - 1].span)
   inverse = function.inverse else fail Refusal { problem: :no_inverse(function.name), span }
   spec start = @at
   tree = @applied(@names.function(inverse) else panic("Names.new checks each inverse"), span)
+  prove every at in old @at..@at { not rules.is_before_run_on_power(@tokens, at) }
+  prove not rules.is_before_stray_sign(@tokens, old @at)
+  prove every at in old @at..@at { not rules.is_before_stray_sign(@tokens, at) }
+  prove not joins_numbers(@tokens, start)
+  prove every at in old @at + 1..@at { not joins_numbers(@tokens, at) }
   prove @has_added([], tree_marks(tree), start)
   prove rules.typed_marks(@tokens, old @at, @at)
     == rules.typed_marks(@tokens, old @at, start) + rules.typed_marks(@tokens, start, @at)
   prove @has_added([], tree_marks(tree), old @at)
+  prove every fraction: Fraction { fraction.count_in(tree) >= @count_since(fraction, old @at) }
   tree
+}
+
+// The power in sin^2x is one value, since what follows it is the argument.
+fn Parser.name_power(edit self) -> Expr {
+  proved require @tokens.get(@at - 2)?.kind is some(:function(_))
+    and @tokens[@at - 1].kind is :operator(:power)
+
+  claim if succeeds {
+    @has_read(result, old @at) and not joins_numbers(@tokens, @at)
+  }
+
+  claim if succeeds { not rules.is_before_run_on_power(@tokens, old @at - 2) }
+  claim if succeeds and rules.is_before_stray_sign(@tokens, old @at - 2) {
+    @next() is :operator(:add)
+      or (@next() is :operator(:subtract) and result is not :negate(:number("1")))
+  }
+
+  power = @signed_atom()
+
+  // People type cos^22x for cos²2x, so the text can't say which digits belong to the power.
+  last = @tokens[@at - 1]
+  is_argument_bare = @next().starts_value() and @next() is not :open(_)
+  if last.has_several_digits() and last.span.end == @span().start and is_argument_bare {
+    fail Refusal { problem: :power_touches_argument, span: last.span }
+  }
+
+  power
 }
 
 // The power on the name is part of the call, so sin²(x)^0.5 is the root of a square.

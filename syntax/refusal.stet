@@ -29,6 +29,7 @@ pub type Problem =
   | wrong_argument_count(Text, Arity)
   | no_inverse(Text)
   | sign_starts_argument
+  | power_touches_argument
   | adjacent_signs
   | bad_chain
   | joined_formula
@@ -53,6 +54,8 @@ pub Refusal is Shown {
       :no_inverse(name) => "{name} has no known inverse, and its reciprocal is written 1/{name}(…)"
       :sign_starts_argument => "this sign can't start a function's argument, so add the argument, "
         + "or brackets as in sin^2(-x) or sin^(n-1) x"
+      :power_touches_argument => "this power runs into the function's argument, so put a space "
+        + "after the power, or brackets around the argument"
       :adjacent_signs => "two signs can't be in a row, so type just one of =, <, >, <=, >= and !="
       :bad_chain => "a chain can't point both ways or have != twice, so type two comparisons, "
         + "as in a < b and b > c"

@@ -183,8 +183,8 @@ pub spec fn is_before_stray_sign(tokens: [Token], name: Int) -> Bool {
     or (is_operator_at(tokens, power + 1, :subtract) and not is_inverse)
 }
 
-// If the power on a function's name is a typed number of several digits, then a space or an opening
-// bracket comes straight after it.
+// If the power on a function's name is a typed number of several digits, then no value touches it
+// but one in brackets.
 pub spec fn sets_off_long_powers(tokens: [Token]) -> Bool {
   every at in 0..tokens.size { not is_before_run_on_power(tokens, at) }
 }
@@ -198,7 +198,12 @@ pub spec fn is_before_run_on_power(tokens: [Token], name: Int) -> Bool {
     and is_long_number(power)
     and tokens.get(at + 1) is some(next)
     and next.span.start == power.span.end
-    and next.kind is not :open(_)
+    and next.kind is :number(_)
+      | :fraction(_, _)
+      | :variable(_)
+      | :constant(_)
+      | :function(_)
+      | :open_bar
 }
 
 // Every number has several digits, unless it's typed as 2 or .5 is.

@@ -39,6 +39,12 @@ pub fn Kind.ends_value(self) -> Bool {
 
 pub data Token { kind: Kind, span: Span }
 
+// The zero that's put in front of .5 wasn't typed, so it doesn't count.
+pub fn Token.has_several_digits(self) -> Bool {
+  :number(digits) = @kind else return false
+  if digits.has('.') { @span.end - @span.start > 2 } else { digits.size > 1 }
+}
+
 const numeric = ascii_set("0123456789.")
 const superscript_digits = "⁰¹²³⁴⁵⁶⁷⁸⁹".char_list()
 

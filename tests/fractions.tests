@@ -5,7 +5,7 @@ import random
 import unicode
 import ./choices { Choice, convention_count, conventions }
 import ./drawing { random_formula }
-import ./helpers { stated }
+import ./helpers { marked, stated }
 
 const names = Names(["b", "h", "m", "v", "x", "y"], ["e"], [Function("sin")])
 const fractions = "½⅓⅔¼¾⅕⅖⅗⅘⅙⅚⅐⅛⅜⅝⅞⅑⅒".char_list()
@@ -133,7 +133,21 @@ test "a fraction is two levels tall" {
   }
 }
 
-// Nothing can pull 777 apart, and it takes as many bytes as ⅔ does.
+// The refusal, or the echo and each warning, along with the formula that has its place marked.
+fn placed_answer(formula: Str, chosen: Conventions) -> List<(Text, Text)> {
+  reading = handmath.parse(formula, names, chosen) catch e {
+    return [(marked(formula, e.span), "{e.problem}")]
+  }
+
+  var lines: List<(Text, Text)> = [(formula, reading.echo)]
+  for warning in reading.warnings {
+    lines.push((marked(formula, warning.span), "{warning.question}: {warning.other_echo}"))
+  }
+
+  lines
+}
+
+// Nothing can pull 7 apart, and it's one character, as ⅔ is.
 test "a fraction gets the readings and the refusals that a whole number gets" (
   seed: Int,
   choice: Choice,
@@ -148,8 +162,11 @@ test "a fraction gets the readings and the refusals that a whole number gets" (
 
     // Two whole numbers would run together. It takes two passes to part three or more.
     formula = drawn.replace("⅔⅔", "⅔ ⅔").replace("⅔⅔", "⅔ ⅔")
-    whole = answer(formula.replace("⅔", "777"), conventions(choice))
-    expected = whole.map(line => line.replace("sin(777)", "sin(2 / 3)").replace("777", "(2 / 3)"))
-    expect (formula, answer(formula, conventions(choice))) == (formula, expected)
+    whole = placed_answer(formula.replace("⅔", "7"), conventions(choice))
+    expected = whole.map(((place, line)) => {
+      (place.replace("7", "⅔"), line.replace("sin(7)", "sin(2 / 3)").replace("7", "(2 / 3)"))
+    })
+
+    expect placed_answer(formula, conventions(choice)) == expected
   }
 }

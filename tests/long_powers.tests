@@ -73,7 +73,7 @@ test "a power is read as if it were bracketed, unless its digits could be the ar
     head = before + pick(edit rng, ["tan^", "tan ** ", "tan^-", "tan^ − ", "tan^+"])
     power = pick(edit rng, ["1", "2", ".5", "01", "10", "22", "0.5", ".25", "1.0", "10.5", "123"])
     gap = pick(edit rng, ["", "", " ", "\u{a0}"])
-    argument = pick(edit rng, ["x", "π", "½", "|x|", "cos x", "floor(x)", "(x)", "[2x]", `{x}`])
+    argument = pick(edit rng, ["x", "π", "½x", "|x|", "cos x", "floor(x)", "(x)", "[2x]", `{x}`])
 
     tail = gap + argument + after
     is_bare = argument[0] is not '(' | '[' | '{'
