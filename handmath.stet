@@ -12,7 +12,7 @@ import ./syntax/readings { Budget, Input, Parsed }
 import ./syntax/refusal
 import ./syntax/sides { Doubt }
 import ./syntax/statement
-import ./syntax/statement_rules { is_reading_of }
+import ./syntax/statement_rules { hides_no_joiner, is_reading_of }
 
 pub type Joiner = statement.Joiner
 
@@ -164,6 +164,9 @@ pub fn parse_statement(
   claim if succeeds {
     sides.parse(given) returns first and result.tree == first.tree
   }
+
+  // No "and" or "or" between two comparisons is read as a product, unless it's part of a name.
+  claim if succeeds and sides.parse(given) returns first { hides_no_joiner(first.pieces, given) }
 
   // Each doubt gets a warning, which shows the statement with its side or its joiners read the
   // other way.

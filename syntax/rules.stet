@@ -126,6 +126,13 @@ pub spec fn is_name_at(text: Str, names: Names, start: Int, end: Int) -> Bool {
     and not (is_numeric_at(text, end - 1) and is_numeric_at(text, end))
 }
 
+// A declared name lies over all of the text from `start` to `end`.
+pub spec fn is_held_by_name(text: Str, names: Names, start: Int, end: Int) -> Bool {
+  any from in 0..=start {
+    any to in end..=text.size { is_name_at(text, names, from, to) }
+  }
+}
+
 spec fn is_numeric_at(text: Str, at: Int) -> Bool {
   0 <= at < text.size and text[at] is '0'..='9' | '.'
 }

@@ -9,7 +9,7 @@ import ./readings { Budget, Input, Parsed }
 import ./refusal as refusing { Refusal, Span }
 import ./statement { Statement }
 import ./statement_rules {
-  Part, is_grouping_of, is_reading_of, is_terminated, spells, tree_parts, typed_parts,
+  Part, hides_no_joiner, is_grouping_of, is_reading_of, is_terminated, spells, tree_parts, typed_parts,
 }
 
 pub data ParsedStatement { pieces: List<Piece>, tree: Statement, doubts: List<Doubt> }
@@ -25,6 +25,7 @@ pub fn parse(input: Input) -> ParsedStatement fails Refusal {
   }
 
   claim if succeeds { is_reading_of(result.tree, input) }
+  claim if succeeds { hides_no_joiner(result.pieces, input) }
   claim if succeeds {
     every doubt in result.doubts { doubt.is_among(result.pieces) }
   }

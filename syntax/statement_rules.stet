@@ -3,7 +3,7 @@
 import ./expr { Expr }
 import ./outline { Piece, PieceKind }
 import ./readings { Input }
-import ./rules { is_blank }
+import ./rules { is_blank, is_held_by_name }
 import ./statement { Joiner, Link, Relation, Statement }
 
 // The tree comes from the text, by way of pieces that keep the rules below.
@@ -50,6 +50,27 @@ pub spec fn means(text: Str, kind: PieceKind, input: Input) -> Bool {
     :open(_) => text is "(" | "[" | `{`
     :close(_) => text is ")" | "]" | `}`
     :end => text.is_empty()
+  }
+}
+
+// Wherever a side between two signs spells a joiner, one declared name holds all of those letters.
+pub spec fn hides_no_joiner(pieces: [Piece], input: Input) -> Bool {
+  every at in 1..pieces.size - 1 {
+    if pieces[at - 1].kind is :relation(_)
+        and pieces[at].kind is :side(_)
+        and pieces[at + 1].kind is :relation(_) {
+      every start in pieces[at].span.start..pieces[at].span.end {
+        not has_loose_joiner(input, start, pieces[at].span.end)
+      }
+    }
+  }
+}
+
+// A joiner is spelled from `start`, and ends by `limit`, but no name holds it.
+pub spec fn has_loose_joiner(input: Input, start: Int, limit: Int) -> Bool {
+  any end in start..=limit {
+    input.formula.slice(start, end) is some("and" | "or")
+      and not is_held_by_name(input.formula, input.names, start, end)
   }
 }
 

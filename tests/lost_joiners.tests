@@ -1,7 +1,9 @@
 // In x=2orx=3, the text can't say whether a joiner or a product was meant.
 
 import handmath { Conventions, Names }
-import ./choices { convention_count, conventions }
+import random
+import ./choices { Choice, convention_count, conventions }
+import ./drawing { pick }
 import ./helpers { alphabet_names, marked, stated }
 
 const alphabet = alphabet_names()
@@ -42,4 +44,58 @@ test "a name that would cut a number in two doesn't hold a joiner's letters" {
   names = alphabet_names(["or2"])
   expect stated("x=1or2=y", names) == ["(x = (1 * or2) = y)"]
   expect answer("x=1or23=y", names, Conventions {}) == "x=1«or»23=y: {advice}"
+}
+
+// Marks the first joiner in a side that isn't part of one of the declared words.
+fn with_loose_joiner_marked(side: Str, declared: [Text]) -> Text? {
+  for start in 0..side.size {
+    rest = side.slice(start, side.size) else continue
+    joiner = ["and", "or"].first_where(word => rest.starts_with(word)) else continue
+    var is_held = false
+    for from in 0..=start {
+      for to in start + joiner.size..=side.size {
+        if side.slice(from, to) is some(part) and declared.has(part) { is_held = true }
+      }
+    }
+
+    if not is_held { return "{side[..start]}«{joiner}»{rest[joiner.size..]}" }
+  }
+
+  none
+}
+
+test "a statement is refused just if a middle side spells a joiner that no name holds" (
+  seed: Int,
+  choice: Choice,
+) {
+  set_time_limit(120s)
+  var rng = random.new(seed)
+  words = ["or", "nor", "orb", "xo", "rx", "πor", "band", "an", "nd", "ando", "nordic"]
+  declared = Set.of(List.filled_by(rng.below(5), _ => pick(edit rng, words))).keys()
+  names = alphabet_names(declared)
+  parts = words[..] + ["and", "o", "r", "π", "°", "x", " x", "*x", "+2x", "(x)x"]
+  for _ in 0..20 {
+    var text = pick(edit rng, ["", "x=1 and ", "(y<2) and "]), refused: Text? = none
+    side_count = 2 + rng.below(3)
+    for at in 0..side_count {
+      if at > 0 { text += pick(edit rng, ["=", "<", " ≤ "]) }
+
+      // The letters at each end keep a drawn joiner from being a whole word.
+      side = "y" + List.filled_by(rng.below(4), _ => pick(edit rng, parts)).join("") + "y"
+      if refused is none
+          and 0 < at < side_count - 1
+          and with_loose_joiner_marked(side, declared) is some(found) {
+        refused = text + found
+      }
+
+      text += side
+    }
+
+    answered = answer(text, names, conventions(choice))
+    if refused is some(start) {
+      expect answered == "{start}{text[start.size - "«»".size..]}: {advice}"
+    } else {
+      expect (answered, answered.contains("«")) == (answered, false)
+    }
+  }
 }
