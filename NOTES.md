@@ -15,6 +15,7 @@
 9. Rules 1 to 7 and 11 hold for statements too.
 10. A fraction character is never pulled apart or rounded, in a formula, a statement or any warning.
 11. No reading or warning has a typed power of several digits on a function's name that runs straight into a bare argument.
+12. An `and` or `or` that I typed between two comparisons never silently becomes a product of letters.
 
 ## Other rules
 - An equation isn't a formula. `parse` refuses `=` and `<`, and reads `and` and `or` as letters. Only `parse_statement` reads statements.
@@ -50,6 +51,7 @@
 
 ## Other rules for statements
 - A joiner is a whole word, and a word runs on through digits, points and `°`. So `x<1or x>2` and `x<½or½<x` have a joiner, but `xor`, `x1or`, `or2`, `1e3or` and `90°or` don't.
+- Between two signs, a declared name holds a joiner's letters if it's typed there, whichever split is chosen, unless it would cut a number. So with `or2` declared, `x=1or2=y` is accepted and `x=1or23=y` is refused.
 - A joiner beats a product of declared letters, with no warning. Declaring `and` or `or` makes that one a name, and leaves the other a joiner.
 - Two signs in a row are refused with both as the span, even with a space between them. A `!` is only a sign straight before `=`.
 - A bad chain is refused at the first sign that makes it so. `=` and `≠` point neither way, so `a < b ≠ c` is accepted and `a < b = c > d` isn't.
@@ -57,7 +59,7 @@
 - The span of a joined formula, or of a side that's too deep, has its brackets but not the spaces around it.
 - A statement inside 400 or more pairs of brackets is refused as too deep. That refusal, like the one for too many joiners, has the whole text as its span.
 - A statement that's used as a value is refused as a misplaced symbol. The span is its first sign or joiner if a side or a sign comes before its brackets, as in `sin(x<1)`, and otherwise what follows them, as in `(x<1)+2`.
-- If a statement has several faults, those in its brackets and two signs in a row are reported first, then those inside a side, and then the rest.
+- If a statement has several faults, those in its brackets and two signs in a row are reported first, then those inside a side, then a joiner inside a word, and then the rest.
 - Where both joiners are used directly inside the same brackets, or outside all brackets, there's one warning. Its span is the first joiner there that differs from the one before, and its reading regroups only those joiners.
 - That warning counts toward `max_ambiguities`, and all the sides share one allowance of further parses.
 - A text with no sign or joiner gets the reading or the problem that `parse` gives it.

@@ -62,6 +62,7 @@ Each side is a formula, which is read just as it would be alone. Any kind of bra
 |-|-|-|
 | `x == 2`, `x => 2` | `:adjacent_signs` | `x = 2`, `x >= 2` |
 | `1 < x > 3`, `a ≠ b ≠ 0` | `:bad_chain` | `1 < x and x > 3`, `a ≠ b and b ≠ 0` |
+| `x=2orx=3`, `x=90°or x=270°` | `:joiner_in_word` | `x=2 or x=3`, `x=90° or x=270°` |
 | `x = 2 or 3` | `:joined_formula` | `x = 2 or x = 3` |
 
 ## Conventions
@@ -88,6 +89,7 @@ Each field of `Conventions` has a `Question` of the same name, so you can choose
 - A formula may have 100 ambiguities, unless you pass `parse` another `max_ambiguities`. Each costs one more parse and one more tree. `2xy + sin 3x` takes about 3 µs, but 100 KB with 100 warnings takes a second and up to 500 MB, so limit the length of what strangers send.
 - One word's other reading may need other words to change too, as in `acosh^acosh2`. Finding those may take up to `max_ambiguities` more parses in all, and past that the formula is refused.
 - In a statement, both of those limits are for all the sides together, and a warning about joiners counts as an ambiguity.
+- A side between two signs can't have `and` or `or` inside a longer word, since a joiner may have been meant. So `x=2orx=3` and `0<tand<1` are refused under every convention, as `:joiner_in_word`. Put spaces around a joiner, or type `*` for a product, as in `0<2o*r<3`, and write `tan d` for a call. A declared name may hold those letters, as in `0<floorx<3`.
 - `x=2, y=3` is refused, since the comma could mean `and` or `or`. Type the one that you mean.
 - `f(x) = x^2` needs `f` declared as a function. If `f` is a variable, the left side is `f * x`.
 
@@ -119,6 +121,7 @@ These hold for the tree that `parse_statement` returns, and for the other tree i
 These hold for `parse_statement` as a whole.
 - **Each side of the returned tree is just what `parse` makes of that side alone.**
 - **Each warning that a side gets alone is given at its place in the whole text,** with the other sides unchanged. That's only tested if the warning needs other words to change too.
+- **No side between two signs spells `and` or `or`,** unless a declared name that's typed there holds all of those letters.
 - **Whenever the parser consults `joiners`, you get a warning.**
 
 ### Proved of both

@@ -161,12 +161,12 @@ pub fn parse_statement(
     every warning in result.warnings { warning.is_sound(given) }
   }
 
-  claim if succeeds {
-    sides.parse(given) returns first and result.tree == first.tree
-  }
-
   // No "and" or "or" between two comparisons is read as a product, unless it's part of a name.
-  claim if succeeds and sides.parse(given) returns first { hides_no_joiner(first.pieces, given) }
+  claim if succeeds {
+    sides.parse(given) returns first
+      and result.tree == first.tree
+      and hides_no_joiner(first.pieces, given)
+  }
 
   // Each doubt gets a warning, which shows the statement with its side or its joiners read the
   // other way.

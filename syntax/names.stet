@@ -33,7 +33,7 @@ pub NameError is Shown {
   }
 }
 
-pub type Names { meanings: Map<Text, Meaning>, longest_size: Size }
+pub type Names { meanings: Map<Text, Meaning>, internal readonly longest_size: Size }
   claim every name, _ in @meanings {
     name.size <= @longest_size and looks_like_name(name, 0, name.size)
   }

@@ -172,6 +172,42 @@ fn check_brackets(pieces: [Piece]) {
   }
 }
 
+// In x=2orx=3, the text can't say whether a joiner or a product was meant.
+pub fn check_middle_sides(pieces: [Piece], input: Input) fails Refusal {
+  proved require spells(pieces, input)
+
+  claim if succeeds { statement_rules.hides_no_joiner(pieces, input) }
+
+  for at in 1..pieces.size - 1 {
+    if pieces[at - 1].kind is :relation(_)
+        and pieces[at].kind is :side(_)
+        and pieces[at + 1].kind is :relation(_)
+        and find_loose_joiner(input, pieces[at].span) is some(span) {
+      fail Refusal { problem: :joiner_in_word, span }
+    }
+  }
+}
+
+// The first "and" or "or" in a side that isn't part of a declared name, as it is in "floor".
+fn find_loose_joiner(input: Input, side: Span) -> Span? {
+  proved require side.end <= input.formula.size
+
+  claim if result is none {
+    every start in side.start..side.end {
+      not statement_rules.has_loose_joiner(input, start, side.end)
+    }
+  }
+
+  for start in side.start..side.end {
+    rest = input.formula.bytes[start..side.end]
+    spelled = Joiner.all.first_where(candidate => rest.starts_with(candidate.word)) else continue
+    span = Span { start, end: start + spelled.word.size }
+    if not tokens.is_inside_name(input.formula, input.names, span) { return span }
+  }
+
+  none
+}
+
 // This comes before the sides are read, or sin(x<1) would be told that its argument is missing.
 fn check_neighbors(pieces: [Piece]) {
   for at in 1..pieces.size {

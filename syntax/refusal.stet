@@ -33,6 +33,7 @@ pub type Problem =
   | adjacent_signs
   | bad_chain
   | joined_formula
+  | joiner_in_word
   | too_deep
   | too_ambiguous(Size)
 
@@ -61,6 +62,8 @@ pub Refusal is Shown {
         + "as in a < b and b > c"
       :joined_formula => `"and" and "or" can only join comparisons, so type each one in full, `
         + "as in x = 2 or x = 3"
+      :joiner_in_word => `these letters could be a joiner, so put spaces around "and" or "or", `
+        + "or type * for a product"
       :too_deep => "the formula chains or nests more than {max_height} levels of operations"
       :too_ambiguous(limit) => "the formula has more ambiguities than the limit of {limit}"
     }

@@ -9,7 +9,8 @@ import ./readings { Budget, Input, Parsed }
 import ./refusal as refusing { Refusal, Span }
 import ./statement { Statement }
 import ./statement_rules {
-  Part, hides_no_joiner, is_grouping_of, is_reading_of, is_terminated, spells, tree_parts, typed_parts,
+  Part, hides_no_joiner, is_grouping_of, is_reading_of, is_terminated, spells, tree_parts,
+  typed_parts,
 }
 
 pub data ParsedStatement { pieces: List<Piece>, tree: Statement, doubts: List<Doubt> }
@@ -67,6 +68,10 @@ pub fn parse(input: Input) -> ParsedStatement fails Refusal {
     pieces[at].kind = :side(tree)
     doubts.append(as_doubts(asked, at, place.start))
   }
+
+  // This comes after the sides are read, so that an undeclared "floor" is called an unknown name,
+  // and before they're grouped, so that x>0andx<1 isn't called a bad chain.
+  outline.check_middle_sides(pieces, input)
 
   var referee = Referee(input.conventions)
   tree = clauses.group(pieces, edit referee)

@@ -427,6 +427,19 @@ fn name_ends(word: Str, names: Names, start: Size) -> List<Int> {
   sizes.map(size => start + size).filter(end => can_cut(word, end))
 }
 
+// Says whether some declared name that's typed here takes in all of the span.
+pub fn is_inside_name(text: Str, names: Names, span: Span) -> Bool {
+  claim if result { rules.is_held_by_name(text, names, span.start, span.end) }
+
+  for start in reverse max(0, span.end - names.longest_size)..span.start + 1 {
+    if text.is_boundary(start) and name_ends(text, names, start).any(end => end >= span.end) {
+      return true
+    }
+  }
+
+  false
+}
+
 fn can_cut(word: Str, at: Int) -> Bool {
   is_inside_number = 0 < at < word.size and numeric.has(word[at - 1]) and numeric.has(word[at])
   word.is_boundary(at) and not is_inside_number

@@ -40,6 +40,11 @@ test "a joiner that's declared as a name is that name" {
   expect stated("x=2orx=3", alphabet_names(["or"])) == ["(x = ((2 * or) * x) = 3)"]
 }
 
+test "a lost joiner is reported after an unknown name, and before a bad chain" {
+  expect stated("0<floor x<3") == [`0<«floor» x<3: unknown_name("floor")`]
+  expect stated("x>0andx<1") == ["x>0«and»x<1: joiner_in_word"]
+}
+
 test "a name that would cut a number in two doesn't hold a joiner's letters" {
   names = alphabet_names(["or2"])
   expect stated("x=1or2=y", names) == ["(x = (1 * or2) = y)"]
