@@ -28,14 +28,20 @@ def check(holds, report):
         failures.append(report)
 
 
-def check_same_cost(title, one, other):
-    """Neither may take twice as long as the other. Noise only adds time, so the best run counts."""
+def same_cost(title, one, other):
+    """Checks that both get one answer, which is returned, and that neither takes twice as long."""
+    # Noise only adds time, so the best run counts.
     best = [float("inf")] * 2
-    for _ in range(3):
-        best = [min(so_far, run(*case).seconds) for so_far, case in zip(best, [one, other])]
+    for _ in range(6):
+        runs = [run(*one), run(*other)]
+        best = [min(so_far, latest.seconds) for so_far, latest in zip(best, runs)]
         if max(best) <= 2 * min(best):
             break
-    check(max(best) <= 2 * min(best), f"{title}: {best[0]:.3f} s and {best[1]:.3f} s")
+    check(
+        max(best) <= 2 * min(best) and runs[0].answer == runs[1].answer,
+        f"{title}: {runs[0].answer} in {best[0]:.3f} s, and {runs[1].answer} in {best[1]:.3f} s",
+    )
+    return runs[0].answer
 
 
 def listed(items):
@@ -49,16 +55,43 @@ def raised_calls(words):
 def test_either_call_power_costs_the_same():
     for kind in KINDS:
         text = raised_calls(600)
-        for conventions in ["defaults", "of_argument"]:
-            answer = run(kind, conventions, text).answer
-            check(answer == "90 warnings", f"a {kind} of raised calls, {conventions}: {answer}")
-        check_same_cost(
-            f"a {kind} of {len(text)} bytes under each call_power",
-            (kind, "defaults", text),
-            (kind, "of_argument", text),
-        )
+        title = f"a {kind} of {len(text)} bytes under each call_power"
+        answer = same_cost(title, (kind, "defaults", text), (kind, "of_argument", text))
+        check(answer == "90 warnings", f"{title}: {answer}")
+
+
+# Each way in which one part of a text can be inside another.
+FORMULA_NESTS = [
+    "-(_)", "|(_)|", "(_)+x", "x-(_)", "(_)*x", "x*(_)", "(_)/x", "1/2(_)", "1/(_)x", "(_)x",
+    "(_)^2", "(_)2", "x^(_)", "x^2(_)", "2E3(_)", "sin(_)", "sin(_)^2", "sin(x)^(_)", "sin²(_)³",
+    "sin^(_)x", "cos^-1(_)²", "sin 2(_)", "sin -(_)/2", "max(_,x)²", "max(x,_)",
+]
+STATEMENT_NESTS = ["(_) or x=1", "x=1 and (_)", "x=1 or x=2 and (_)"]
+
+
+def nested(nest, inner):
+    before, after = nest.split("_")
+    return before * 40 + inner + after * 40
+
+
+def test_a_part_costs_the_same_at_any_depth():
+    """The two texts have the same nest and the same long part, which is inside it or beside it."""
+    part = listed(["x" * 15] * 300 + ["1/2x"] * 10)
+    cases = [
+        ("formula", nest, listed([nested(nest, part), "x"]), listed([nested(nest, "x"), part]))
+        for nest in FORMULA_NESTS
+    ] + [
+        ("statement", nest, nested(nest, f"y={part}"), f"({nested(nest, 'y=x')}) or y={part}")
+        for nest in STATEMENT_NESTS
+    ]
+    for kind, nest, inside, beside in cases:
+        for conventions in ["defaults", "opposite"]:
+            title = f"inside and beside {nest}, {conventions}"
+            answer = same_cost(title, (kind, conventions, inside), (kind, conventions, beside))
+            check(answer.endswith(" warnings"), f"{title}: {answer}")
 
 
 subprocess.run(["stet", "build", "bench/main.stet", "-o", BENCH], check=True)
 test_either_call_power_costs_the_same()
+test_a_part_costs_the_same_at_any_depth()
 sys.exit(1 if failures else 0)
