@@ -426,8 +426,10 @@ fn Parser.applied(
   :open(bracket) =
     @next() else return with_power(apply(function, [@bare_argument()], name_span), name_power)
 
-  arguments = @enclosed_list(:close(bracket))
-  if arguments is [only] and @next() is :operator(:power) and @ask(:call_power) {
+  var arguments = @enclosed_list(:close(bracket))
+  if arguments.size == 1 and @next() is :operator(:power) and @ask(:call_power) {
+    // A pattern would copy the argument, and do so again at each level of sin(sin(x)^2)^2.
+    only = arguments.remove(0)
     return with_power(apply(function, [@raise(only)], name_span), name_power)
   }
 
