@@ -8,8 +8,10 @@ from collections import namedtuple
 
 BENCH = "tmp/bench"
 KINDS = ["formula", "statement"]
+RSS_UNIT = 1 if sys.platform == "darwin" else 1024
+PROMISED_MEGABYTES = 500
 
-Run = namedtuple("Run", "answer seconds")
+Run = namedtuple("Run", "answer seconds megabytes")
 failures = []
 
 
@@ -19,7 +21,7 @@ def run(kind, conventions, text):
         answer = child.stdout.read().decode().strip()
         _, status, usage = os.wait4(child.pid, 0)
     assert status == 0, f"the bench crashed on {text[:40]}"
-    return Run(answer, usage.ru_utime + usage.ru_stime)
+    return Run(answer, usage.ru_utime + usage.ru_stime, usage.ru_maxrss * RSS_UNIT / 1e6)
 
 
 def check(holds, report):
@@ -91,7 +93,32 @@ def test_a_part_costs_the_same_at_any_depth():
             check(answer.endswith(" warnings"), f"{title}: {answer}")
 
 
+def within_promise(title, kind, conventions, text):
+    """Checks the memory that README.md promises, and returns the answer."""
+    answer, seconds, megabytes = run(kind, conventions, text)
+    check(
+        megabytes <= PROMISED_MEGABYTES,
+        f"a {kind} of {len(text.encode())} bytes, {title}: "
+        f"{answer} in {seconds:.1f} s and {megabytes:.0f} MB",
+    )
+    return answer
+
+
+def test_long_texts_with_many_ambiguities_fit():
+    for title, conventions, text, warnings in [
+        ("long products", "defaults", listed(["x" * 99] * 990 + ["1/2x"] * 100), 100),
+        ("short sums", "defaults", listed(["2xy+3x-y"] * 11000 + ["1/2x"] * 100), 100),
+        ("raised calls", "defaults", raised_calls(6200), 90),
+        ("raised arguments", "of_argument", raised_calls(6200), 90),
+    ]:
+        for kind in KINDS:
+            answer = within_promise(title, kind, conventions, text)
+            is_allowed = answer == f"{warnings} warnings" or answer.startswith("too_ambiguous")
+            check(is_allowed, f"{title}: {answer}")
+
+
 subprocess.run(["stet", "build", "bench/main.stet", "-o", BENCH], check=True)
 test_either_call_power_costs_the_same()
 test_a_part_costs_the_same_at_any_depth()
+test_long_texts_with_many_ambiguities_fit()
 sys.exit(1 if failures else 0)
