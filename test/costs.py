@@ -2,6 +2,7 @@
 """Measures what long texts cost, with an optimized build of bench/main.stet."""
 
 import os
+import re
 import subprocess
 import sys
 from collections import namedtuple
@@ -117,8 +118,41 @@ def test_long_texts_with_many_ambiguities_fit():
             check(is_allowed, f"{title}: {answer}")
 
 
+# For each kind of node, the text that makes the most of them from the fewest bytes.
+DENSE_PARTS = [
+    ("formula", "x" * 190),
+    ("formula", "2E3x " * 40),
+    ("formula", "½+" * 90 + "x"),
+    ("formula", "f" * 190 + "x"),
+    ("statement", "x" * 190),
+    ("statement", "x"),
+]
+
+
+def filled(kind, part, size, ambiguities):
+    """A call or a chain of up to `size` bytes, which is mostly copies of the part."""
+    join = listed if kind == "formula" else "=".join
+    doubts = ["1/2x"] * ambiguities
+    copies = (size - len(join(doubts))) // (len(part.encode()) + 1)
+    return join([part] * copies + doubts)
+
+
+def test_any_text_fits_with_as_many_ambiguities_as_it_may_have():
+    for kind, part in DENSE_PARTS:
+        for size in [20 * 1024, 40 * 1024, 100 * 1024]:
+            title = f"copies of {part[:5]}"
+            allowed = 100
+            answer = within_promise(title, kind, "defaults", filled(kind, part, size, allowed))
+            refusal = re.fullmatch(r"too_ambiguous\((\d+)\)", answer)
+            if refusal and size > 20 * 1024:
+                allowed = int(refusal[1])
+                answer = within_promise(title, kind, "defaults", filled(kind, part, size, allowed))
+            check(answer == f"{allowed} warnings", f"{title}: {answer}")
+
+
 subprocess.run(["stet", "build", "bench/main.stet", "-o", BENCH], check=True)
 test_either_call_power_costs_the_same()
 test_a_part_costs_the_same_at_any_depth()
 test_long_texts_with_many_ambiguities_fit()
+test_any_text_fits_with_as_many_ambiguities_as_it_may_have()
 sys.exit(1 if failures else 0)
