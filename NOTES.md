@@ -16,6 +16,7 @@
 10. A fraction character is never pulled apart or rounded, in a formula, a statement or any warning.
 11. No reading or warning has a typed power of several digits on a function's name that runs straight into a bare argument.
 12. An `and` or `or` that I typed between two comparisons never silently becomes a product of letters.
+13. Under the default limit on ambiguities, a formula or statement of up to 100 KB takes at most 500 MB.
 
 ## Other rules
 - An equation isn't a formula. `parse` refuses `=` and `<`, and reads `and` and `or` as letters. Only `parse_statement` reads statements.
@@ -31,6 +32,7 @@
 - Each stretch of a word in which names overlap is a question of its own, so `acoshxacoshy` has two warnings about its letters. In the next two rules, it counts as a word.
 - A word's split is chosen before the grammar is. If the chosen split makes no formula, the formula is refused.
 - A word's warning changes as few other words as it takes to make a formula, and there's no warning only if no such change does. The same goes for the `e` of `2e-3`. If that search needs more than `max_ambiguities` further parses in all, the formula is refused as too ambiguous.
+- A long text's lower limit on ambiguities doesn't lower that allowance of further parses.
 - A split that neither choice of `overlapping_names` gives gets no warning. With `hx` declared, `acoshx` is `acos(hx)` from either end, and `a cosh(x)` isn't shown.
 - A warning never shows a reading whose sign or power is refused. So `acosh+x` and `acosh^22x` have no warning about their letters, and `acosh-x` has one.
 - A variable before a bracket is a factor, and never a call.

@@ -86,9 +86,11 @@ Each field of `Conventions` has a `Question` of the same name, so you can choose
 - An argument without brackets can't start with a plus sign, or with a minus sign after a power on the function's name. So `sin + x`, `sin^2 + cos^2 x` and `sin^n-1 x` are refused under every convention, as `:sign_starts_argument`. Type the missing argument, or brackets as in `sin^2(-x)` or `sin^(n-1) x`. A minus may follow an inverse, so `sin^-1 -0.5` is accepted, as `sin -x` is.
 - A typed power of several digits on a function's name can't touch an argument that has no brackets, since `cos^22x` may mean cos²2x. So that and `tan^-12x` are refused under every convention, as `:power_touches_argument`. Put a space after the power, as in `cos^2 2x` or `cos^22 x`, or brackets around the argument.
 - A tree may be 200 levels tall, so that it's safe to recurse over. Each term of a long sum adds a level, and a fraction character is two levels tall. In a statement, each side may be that tall, and so may the joiners and chains above them, where a chain is one level.
-- A formula may have 100 ambiguities, unless you pass `parse` another `max_ambiguities`. Each costs one more parse and one more tree. `2xy + sin 3x` takes about 3 µs, but 100 KB with 100 warnings takes a second and up to 500 MB, so limit the length of what strangers send.
+- A formula may have 100 ambiguities, unless you pass `parse` another `max_ambiguities`. Each costs one more parse and one more tree.
+- A text of over 30,000 bytes may have fewer: its ambiguities times its bytes may be at most 3,000,000, so 100,000 bytes may have 30. With more, it's refused as `:too_ambiguous`, with the number that it may have. A `max_ambiguities` of over 100 raises the 3,000,000 in proportion.
 - One word's other reading may need other words to change too, as in `acosh^acosh2`. Finding those may take up to `max_ambiguities` more parses in all, and past that the formula is refused.
-- In a statement, both of those limits are for all the sides together, and a warning about joiners counts as an ambiguity.
+- In a statement, those limits are for all the sides together, and a warning about joiners counts as an ambiguity.
+- Under the default limit, a formula or statement of up to 100 KB takes at most 500 MB, and the most that was measured is 400 MB. `2xy + sin 3x` takes about 3 µs, but 100 KB with all the warnings that it may have took up to 3 s. The slowest known text of 100 KB also uses up the further parses, and took 6 to 9 s. So limit the length of what strangers send. Those figures are for a native build with names of a few letters, and `test/costs.py` measures them on your machine.
 - A side between two signs can't have `and` or `or` inside a longer word, since a joiner may have been meant. So `x=2orx=3` and `0<tand<1` are refused under every convention, as `:joiner_in_word`. Put spaces around a joiner, or type `*` for a product, as in `0<2o*r<3`, and write `tan d` for a call. A declared name may hold those letters, as in `0<floorx<3`.
 - `x=2, y=3` is refused, since the comma could mean `and` or `or`. Type the one that you mean.
 - `f(x) = x^2` needs `f` declared as a function. If `f` is a variable, the left side is `f * x`.
@@ -126,6 +128,7 @@ These hold for `parse_statement` as a whole.
 
 ### Proved of both
 - **The parser always ends, and no index or sum in it can fail.** Nothing is proved about how much time or memory it takes. The stack's depth, overflow of counters, and seven assumptions that are written as `panic` calls are checked at run time.
+- **The number of warnings times the text's bytes is at most 3,000,000,** or 30,000 times `max_ambiguities` if that's more. That a text within the limit is accepted is only tested.
 - **Each echo is printed from the tree that comes with it.** That it's printed correctly is only tested.
 
 ### Only tested
@@ -135,3 +138,4 @@ These are tried on examples, and on generated formulas, statements, trees and na
 - A warning points at the right place, and shows the right other reading. Each warning changes one grouping, so if two conventions differ in several, as in `1/2x + 1/3y` or `ln sin 2x`, none shows the other convention's whole reading.
 - The echo parses to the same tree, with no warnings, under every convention. Generated formula trees are tried under all 2,048 combinations of conventions. So is one statement that raises every question, and each generated statement is tried under one combination.
 - A refusal says where the trouble is, and deep nesting is refused before the stack runs out.
+- The densest known texts of up to 100 KB stay within 500 MB. A long part of a text costs about the same however deeply it's nested, and under either choice of `call_power`.

@@ -73,14 +73,32 @@ fn warning_text(question: Question, other_echo: Str) -> Text {
   "readers differ on {question.topic}, so this could be {other_echo}"
 }
 
+const default_max_ambiguities = 100
+
+// A text of up to this many bytes may have all of `max_ambiguities`.
+const full_allowance_size = 30_000
+
+// Each warning's tree and echo can take 125 bytes for each byte of the text, so a longer text may
+// have fewer ambiguities, in proportion. A caller's lower limit only applies where it's stricter.
+fn ambiguity_limit(text: Str, max_ambiguities: Size) -> Size {
+  claim result <= max_ambiguities
+  claim result * text.size <= full_allowance_size * max(max_ambiguities, default_max_ambiguities)
+
+  if text.size <= full_allowance_size { return max_ambiguities }
+
+  allowance = i128(max(max_ambiguities, default_max_ambiguities)) * full_allowance_size
+  Size(min(allowance / text.size, i128(max_ambiguities)))
+}
+
 // Each ambiguity costs another parse and another copy of the formula. `max_ambiguities` keeps that
-// from growing with the square of a hostile formula's size. It also limits the further parses that
-// are tried when one word's other reading needs other words to change.
+// from growing with the square of a hostile formula's size, and one of over 30,000 bytes may have
+// fewer. It also limits the further parses that are tried when one word's other reading needs other
+// words to change.
 pub fn parse(
   formula: Str,
   names: Names,
   conventions: Conventions = Conventions {},
-  max_ambiguities: Size = 100,
+  max_ambiguities: Size = default_max_ambiguities,
 ) -> Reading fails Refusal {
   spec given = Input { formula, names, conventions }
 
@@ -93,6 +111,11 @@ pub fn parse(
 
   claim if succeeds {
     every warning in result.warnings { warning.is_sound(given) }
+  }
+
+  // The warnings hold only so many bytes' worth of other readings.
+  claim if succeeds {
+    result.warnings.size * formula.size <= 30_000 * max(max_ambiguities, 100)
   }
 
   // Each question that the parser asks gets a warning, which shows what the other answer gives.
@@ -115,8 +138,9 @@ pub fn parse(
 
   input = Input { formula, names, conventions }
   Parsed { tree, asked } = input.parse(:nothing)
-  if asked.get(max_ambiguities) is some(excess) {
-    fail Refusal { problem: :too_ambiguous(max_ambiguities), span: excess.span }
+  limit = ambiguity_limit(formula, max_ambiguities)
+  if asked.get(limit) is some(excess) {
+    fail Refusal { problem: :too_ambiguous(limit), span: excess.span }
   }
 
   var warnings = List<Warning>(), budget = Budget { limit: max_ambiguities }
@@ -146,7 +170,7 @@ pub fn parse_statement(
   text: Str,
   names: Names,
   conventions: Conventions = Conventions {},
-  max_ambiguities: Size = 100,
+  max_ambiguities: Size = default_max_ambiguities,
 ) -> StatementReading fails Refusal {
   spec given = Input { formula: text, names, conventions }
 
@@ -159,6 +183,11 @@ pub fn parse_statement(
 
   claim if succeeds {
     every warning in result.warnings { warning.is_sound(given) }
+  }
+
+  // The warnings hold only so many bytes' worth of other readings.
+  claim if succeeds {
+    result.warnings.size * text.size <= 30_000 * max(max_ambiguities, 100)
   }
 
   // No "and" or "or" between two comparisons is read as a product, unless it's part of a name.
@@ -199,8 +228,9 @@ pub fn parse_statement(
 
   input = Input { formula: text, names, conventions }
   first = sides.parse(input)
-  if first.doubts.get(max_ambiguities) is some(excess) {
-    fail Refusal { problem: :too_ambiguous(max_ambiguities), span: excess.span }
+  limit = ambiguity_limit(text, max_ambiguities)
+  if first.doubts.get(limit) is some(excess) {
+    fail Refusal { problem: :too_ambiguous(limit), span: excess.span }
   }
 
   var warnings = List<StatementWarning>(), budget = Budget { limit: max_ambiguities }

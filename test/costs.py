@@ -57,10 +57,11 @@ def raised_calls(words):
 
 def test_either_call_power_costs_the_same():
     for kind in KINDS:
-        text = raised_calls(600)
-        title = f"a {kind} of {len(text)} bytes under each call_power"
-        answer = same_cost(title, (kind, "defaults", text), (kind, "of_argument", text))
-        check(answer == "90 warnings", f"{title}: {answer}")
+        for words, expected in [(600, "90 warnings"), (6200, "too_ambiguous(30)")]:
+            text = raised_calls(words)
+            title = f"a {kind} of {len(text)} bytes under each call_power"
+            answer = same_cost(title, (kind, "defaults", text), (kind, "of_argument", text))
+            check(answer == expected, f"{title}: {answer}")
 
 
 # Each way in which one part of a text can be inside another.
@@ -106,16 +107,15 @@ def within_promise(title, kind, conventions, text):
 
 
 def test_long_texts_with_many_ambiguities_fit():
-    for title, conventions, text, warnings in [
-        ("long products", "defaults", listed(["x" * 99] * 990 + ["1/2x"] * 100), 100),
-        ("short sums", "defaults", listed(["2xy+3x-y"] * 11000 + ["1/2x"] * 100), 100),
-        ("raised calls", "defaults", raised_calls(6200), 90),
-        ("raised arguments", "of_argument", raised_calls(6200), 90),
+    for title, conventions, text in [
+        ("long products", "defaults", listed(["x" * 99] * 990 + ["1/2x"] * 100)),
+        ("short sums", "defaults", listed(["2xy+3x-y"] * 11000 + ["1/2x"] * 100)),
+        ("raised calls", "defaults", raised_calls(6200)),
+        ("raised arguments", "of_argument", raised_calls(6200)),
     ]:
         for kind in KINDS:
             answer = within_promise(title, kind, conventions, text)
-            is_allowed = answer == f"{warnings} warnings" or answer.startswith("too_ambiguous")
-            check(is_allowed, f"{title}: {answer}")
+            check(answer == "too_ambiguous(30)", f"{title}: {answer}")
 
 
 # For each kind of node, the text that makes the most of them from the fewest bytes.
@@ -150,9 +150,18 @@ def test_any_text_fits_with_as_many_ambiguities_as_it_may_have():
             check(answer == f"{allowed} warnings", f"{title}: {answer}")
 
 
+def test_the_slowest_known_text():
+    """This has as many ambiguities as it may, and its last words use up the further parses."""
+    for kind in KINDS:
+        text = listed(["x" * 190] * 535 + ["1/2x"] * 12 + ["acosh^" * 14 + "acosh(x)"])
+        answer = within_promise("a long search", kind, "defaults", text)
+        check(answer == "too_ambiguous(100)", f"a long search: {answer}")
+
+
 subprocess.run(["stet", "build", "bench/main.stet", "-o", BENCH], check=True)
 test_either_call_power_costs_the_same()
 test_a_part_costs_the_same_at_any_depth()
 test_long_texts_with_many_ambiguities_fit()
 test_any_text_fits_with_as_many_ambiguities_as_it_may_have()
+test_the_slowest_known_text()
 sys.exit(1 if failures else 0)
