@@ -81,7 +81,7 @@ fn compare(left: F64, relation: Relation, right: F64) -> Bool {
 
 fn evaluate(tree: Expr) -> F64 {
   match tree {
-    :number(digits) => digits.to_float() else panic("a number is written in decimal")
+    :number(digits) => evaluate_number(digits)
     :variable(_) => variable_value
     :constant(_) => math.pi
     :negate(operand) => -evaluate(operand)
@@ -96,5 +96,15 @@ fn evaluate(tree: Expr) -> F64 {
     :call("arccos", [argument]) => evaluate(argument).acos()
     :call("ln", [argument]) => evaluate(argument).ln()
     :call(_, _) => panic("only the declared functions are parsed")
+  }
+}
+
+// A number may have any count of digits, so it can be too large for a float.
+fn evaluate_number(digits: Str) -> F64 {
+  digits.parse_float() catch error {
+    match error {
+      :too_large => F64.infinity()
+      :malformed => panic("a number is written in decimal")
+    }
   }
 }
