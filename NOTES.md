@@ -1,7 +1,7 @@
 # Notes
 
 ## Open questions
-- Should `2½` be read as the mixed number two and a half? The ticket says that a fraction needs no sign to multiply, which would silently make it 1, against rule 2. So it's refused, as `2 1/2` is, and so are `2 ½`, `½2`, `½¼` and `x²½`.
+- Should a name excuse a joiner's letters even where no split of the word uses that name? With `ab`, `bor`, `ry` and `o` declared, `0<abory<1` is `ab * o * ry` with no warning, which strains rule 12. It's accepted, since the ticket excuses any declared name that's typed at that place.
 
 ## Rules that must always hold
 1. A name that I declared is never read as several shorter names. But a name never cuts a number in two.
@@ -21,7 +21,7 @@
 ## Other rules
 - An equation isn't a formula. `parse` refuses `=` and `<`, and reads `and` and `or` as letters. Only `parse_statement` reads statements.
 - `-x^2` is `-(x^2)`, `a^b^c` is `a^(b^c)` and `a/b/c` is `(a/b)/c`, under every convention and with no warning.
-- `2(3)`, `2(½)` and `½(2)` are products, because their brackets say so.
+- `2(3)`, `2(½)` and `½(2)` are products, because their brackets say so. `2 ½`, `½¼` and `x²½` are refused, as `2½` is.
 - A fraction character doesn't count as brackets. So in `sin ½x` and `e^½x`, the conventions say how far the argument and the exponent reach.
 - A fraction character that touches a variable, a constant, a closing bracket or a closing bar before it is a trailing number, so `(x+1)½` has the warning that `(x+1)2` has.
 - A function's power and its argument aren't multiplied, so either or both may be a fraction character. `sin^2½x` is the square of `sin(½x)`.

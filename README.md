@@ -21,7 +21,7 @@ fn main() {
 readers differ on where the divisor ends, so this could be ((1 / (2 * x)) + sin(y))
 ```
 
-demo/main.stet also underlines warnings, handles refusals and evaluates the tree, for formulas and statements. Build it with `stet build demo/main.stet -o tmp/demo`, and try `tmp/demo '6÷2(1+2)' 'x>0 and x<1 or y=2'`.
+demo/main.stet also underlines warnings, handles refusals and evaluates the tree, for formulas and statements. Build it with `stet build demo/main.stet -o tmp/demo`, and try `tmp/demo '6÷2(1+2)' 'x>0 and x<1 or y=2'`. It compares floats exactly, so it calls `0.1+0.2=0.3` false. If you mark answers, allow a tolerance.
 
 | Type | What it is |
 |-|-|
@@ -94,6 +94,15 @@ Each field of `Conventions` has a `Question` of the same name, so you can choose
 - A side between two signs can't have `and` or `or` inside a longer word, since a joiner may have been meant. So `x=2orx=3` and `0<tand<1` are refused under every convention, as `:joiner_in_word`. Put spaces around a joiner, or type `*` for a product, as in `0<2o*r<3`, and write `tan d` for a call. A declared name may hold those letters, as in `0<floorx<3`.
 - `x=2, y=3` is refused, since the comma could mean `and` or `or`. Type the one that you mean.
 - `f(x) = x^2` needs `f` declared as a function. If `f` is a variable, the left side is `f * x`.
+
+These are accepted, but may not be read as they were meant.
+
+| Typed | Read as | Type instead |
+|-|-|-|
+| `3!=6` | 3 ≠ 6, since there's no factorial | `3*2*1=6`, or a function that you declare |
+| `sin (π/2)x` | sin(π/2)·x, since the first brackets end the argument | `sin((π/2)x)` |
+| `tan-1(x)` | tan(−1·x), with a warning that shows tan(−1)·x | `tan^-1(x)`, for the inverse |
+| `max(1,500)` | The larger of 1 and 500, since a comma only separates arguments | `1500` or `1.5`, for one number |
 
 ## What's proved and what's tested
 The proofs say what an accepted reading can't get wrong. They don't say that a sound formula is accepted, or that it's grouped as you meant. Those are only tested. syntax/rules.stet and syntax/statement_rules.stet define the terms.
