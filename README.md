@@ -136,7 +136,7 @@ These hold for `parse_statement` as a whole.
 - **Whenever the parser consults `joiners`, you get a warning.**
 
 ### Proved of both
-- **The parser always ends, and no index or sum in it can fail.** Nothing is proved about how much time or memory it takes. The stack's depth, overflow of counters, and seven assumptions that are written as `panic` calls are checked at run time.
+- **The parser always ends, and no index or sum in it can fail.** Nothing is proved about how much time or memory it takes. The stack's depth, overflow of counters, and eight assumptions that are written as `panic` calls are checked at run time.
 - **The number of warnings times the text's bytes is at most 3,000,000,** or 30,000 times `max_ambiguities` if that's more. That a text within the limit is accepted is only tested.
 - **Each echo is printed from the tree that comes with it.** That it's printed correctly is only tested.
 
