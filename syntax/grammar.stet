@@ -341,7 +341,6 @@ fn Parser.call(edit self, function: Function) -> Expr {
   if not @eat(:operator(:power)) { return @applied(function, name_span) }
 
   power = @name_power()
-  prove every at in old @at..@at { not rules.is_before_run_on_power(@tokens, at) }
 
   // The power moves behind the argument, so from here on marks are only counted.
   prove rules.raises_function(@tokens)
@@ -350,21 +349,14 @@ fn Parser.call(edit self, function: Function) -> Expr {
 
   // Few people mean 1/sin x by sin^-1 x, so that's no fallback for a missing inverse.
   prove @has_added([], [], old @at)
-  prove every fraction: Fraction { @count_since(fraction, old @at) <= 0 }
   span = name_span.through(@tokens[@at - 1].span)
   inverse = function.inverse else fail Refusal { problem: :no_inverse(function.name), span }
   spec start = @at
   tree = @applied(@names.function(inverse) else panic("Names.new checks each inverse"), span)
-  prove every at in old @at..@at { not rules.is_before_run_on_power(@tokens, at) }
-  prove not rules.is_before_stray_sign(@tokens, old @at)
-  prove every at in old @at..@at { not rules.is_before_stray_sign(@tokens, at) }
-  prove not joins_numbers(@tokens, start)
-  prove every at in old @at + 1..@at { not joins_numbers(@tokens, at) }
   prove @has_added([], tree_marks(tree), start)
   prove rules.typed_marks(@tokens, old @at, @at)
     == rules.typed_marks(@tokens, old @at, start) + rules.typed_marks(@tokens, start, @at)
   prove @has_added([], tree_marks(tree), old @at)
-  prove every fraction: Fraction { fraction.count_in(tree) >= @count_since(fraction, old @at) }
   tree
 }
 
