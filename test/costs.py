@@ -153,7 +153,7 @@ def test_any_text_fits_with_as_many_ambiguities_as_it_may_have():
 def test_the_slowest_known_text():
     """This has as many ambiguities as it may, and its last words use up the further parses."""
     for kind in KINDS:
-        text = listed(["x" * 190] * 535 + ["1/2x"] * 12 + ["acosh^" * 14 + "acosh(x)"])
+        text = listed(["x" * 190] * 535 + ["1/2x"] * 13 + ["acosh^" * 14 + "acosh(x)"])
         answer = within_promise("a long search", kind, "defaults", text)
         check(answer == "too_ambiguous(100)", f"a long search: {answer}")
 
