@@ -90,7 +90,7 @@ Each field of `Conventions` has a `Question` of the same name, so you can choose
 - A text of over 30,000 bytes may have fewer: its ambiguities times its bytes may be at most 3,000,000, so 100,000 bytes may have 30. With more, it's refused as `:too_ambiguous`, with the number that it may have. A `max_ambiguities` of over 100 raises the 3,000,000 in proportion.
 - One word's other reading may need other words to change too, as in `acosh^acosh2`. Finding those may take up to `max_ambiguities` more parses in all, and past that the formula is refused.
 - In a statement, those limits are for all the sides together, and a warning about joiners counts as an ambiguity.
-- Under the default limit, a formula or statement of up to 100 KB takes at most 500 MB, and the most that was measured is 400 MB. `2xy + sin 3x` takes about 3 µs, but 100 KB with all the warnings that it may have took up to 3 s. The slowest known text of 100 KB also uses up the further parses, and took 6 to 9 s. So limit the length of what strangers send. Those figures are for a native build with names of a few letters. `test/costs.py` measures the long texts on your machine.
+- Under the default limit, a formula or statement of up to 100 KB takes at most 500 MB, and the most that was measured is 400 MB. `2xy + sin 3x` takes about 3 µs, but 100 KB with all the warnings that it may have took up to 3 s. The slowest known text of 100 KB also uses up the further parses, and took 6 to 10 s. So limit the length of what strangers send. Those figures are for a native build with names of a few letters. `test/costs.py` measures the long texts on your machine.
 - A side between two signs can't have `and` or `or` inside a longer word, since a joiner may have been meant. So `x=2orx=3` and `0<tand<1` are refused under every convention, as `:joiner_in_word`. Put spaces around a joiner, or type `*` for a product, as in `0<2o*r<3`, and write `tan d` for a call. A declared name may hold those letters, as in `0<floorx<3`.
 - `x=2, y=3` is refused, since the comma could mean `and` or `or`. Type the one that you mean.
 - `f(x) = x^2` needs `f` declared as a function. If `f` is a variable, the left side is `f * x`.
