@@ -1,8 +1,5 @@
 # Notes
 
-## Open questions
-- Should a name excuse a joiner's letters even where no split of the word uses that name? With `ab`, `bor`, `ry` and `o` declared, `0<abory<1` is `ab * o * ry` with no warning, which strains rule 12. It's accepted, since the ticket excuses any declared name that's typed at that place.
-
 ## Rules that must always hold
 1. A name that I declared is never read as several shorter names. But a name never cuts a number in two.
 2. Two numbers side by side are never multiplied silently. A fraction character, such as `½`, is a number.
@@ -15,7 +12,7 @@
 9. Rules 1 to 7 and 11 hold for statements too.
 10. A fraction character is never pulled apart or rounded, in a formula, a statement or any warning.
 11. No reading or warning has a typed power of several digits on a function's name that runs straight into a bare argument.
-12. An `and` or `or` that I typed between two comparisons never silently becomes a product of letters.
+12. An `and` or `or` that I typed between two comparisons never silently becomes a product of letters. The exception is where a declared name is typed over those letters, even if no split of the word uses that name.
 13. Under the default limit on ambiguities, a formula or statement of up to 100 KB takes at most 500 MB.
 
 ## Other rules

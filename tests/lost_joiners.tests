@@ -105,7 +105,6 @@ test "a statement is refused just if a middle side spells a joiner that no name 
   }
 }
 
-// This is the open question in NOTES.md.
 test "a name that's typed over a joiner's letters holds them, even if no split uses it" {
   expect stated("0<abory<1", Names(["ab", "bor", "ry", "o"])) == ["(0 < ((ab * o) * ry) < 1)"]
 }
