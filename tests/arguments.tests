@@ -19,9 +19,9 @@ test readings {
 }
 
 test refusal {
-  "2 sin"   => "2 sin«»: a value is missing"
-  "sin 2 3" => "sin «2 3»: two numbers need an operator between them"
-  "atan2 y" => "«atan2» y: atan2 takes 2 arguments"
+  "2 sin"   => "2 sin«»: missing_value"
+  "sin 2 3" => "sin «2 3»: adjacent_numbers"
+  "atan2 y" => `«atan2» y: wrong_argument_count("atan2", exactly(2))`
 }
 
 test "the other convention swaps the two readings" {

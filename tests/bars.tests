@@ -17,9 +17,9 @@ test readings {
 }
 
 test refusal {
-  "|a|+|b" => "|a|+«|»b: the bars can't be paired with a value inside each pair"
-  "a||b"   => "a«||»b: the bars can't be paired with a value inside each pair"
-  "|(a|)"  => "|(a«|»): the bars can't be paired with a value inside each pair"
+  "|a|+|b" => "|a|+«|»b: unpaired_bar"
+  "a||b"   => "a«||»b: unpaired_bar"
+  "|(a|)"  => "|(a«|»): unpaired_bar"
 }
 
 test "the other convention swaps the two readings" {

@@ -33,7 +33,7 @@ test stated {
 }
 
 test "parse still refuses an equation" {
-  expect refusal("y=mx+b") == `y«=»mx+b: "=" can't be used in a formula`
+  expect refusal("y=mx+b") == `y«=»mx+b: unexpected_character('=')`
 }
 
 test "a chain is flat, and a lone formula is no chain" {
@@ -71,8 +71,8 @@ test "each warning has its place in the whole text, and shows the whole statemen
   text = "y ≤ 1/2x < sin 3x"
   expect stated(text) == [
     "(y <= (1 / (2 * x)) < sin(3 * x))",
-    "y ≤ 1/2«x» < sin 3x: (y <= ((1 / 2) * x) < sin(3 * x))",
-    "y ≤ 1/2x < sin 3«x»: (y <= (1 / (2 * x)) < (sin(3) * x))",
+    "y ≤ 1/2«x» < sin 3x: divisor: (y <= ((1 / 2) * x) < sin(3 * x))",
+    "y ≤ 1/2x < sin 3«x»: argument: (y <= (1 / (2 * x)) < (sin(3) * x))",
   ]
 
   warnings = handmath.parse_statement(text, letter_names()).warnings
@@ -106,15 +106,4 @@ test "a side is refused if it's too tall, or its other reading is" {
   tallest = start + "+x".repeat(terms)
   expect handmath.parse_statement("y = {tallest} < 1", school_names()) succeeds
   expect stated("y = {tallest}+x < 1", school_names()) == ["y = «{tallest}+x» < 1: too_deep"]
-}
-
-fn message(text: Str) -> Text {
-  handmath.parse_statement(text, letter_names()).echo catch refusal { "{refusal}" }
-}
-
-test message {
-  "x = 2 or 3" =>
-    `"and" and "or" can only join comparisons, so type each one in full, as in x = 2 or x = 3`
-  "x == 2"     => "two signs can't be in a row, so type just one of =, <, >, <=, >= and !="
-  "1 < x > 3"  => "a chain can't point both ways or have != twice, so type two comparisons, as in a < b and b > c"
 }

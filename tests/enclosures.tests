@@ -5,7 +5,7 @@ test stated {
   "((x<1))"          => ["(x < 1)"]
   `{ [(x)<(1)] }`    => ["(x < 1)"]
   "((x+1)(x-1) > 0)" => ["(((x + 1) * (x - 1)) > 0)"]
-  "[y=1/2x]"         => ["(y = (1 / (2 * x)))", "[y=1/2«x»]: (y = ((1 / 2) * x))"]
+  "[y=1/2x]"         => ["(y = (1 / (2 * x)))", "[y=1/2«x»]: divisor: (y = ((1 / 2) * x))"]
   "(x<)"             => ["(x<«)»: missing_value"]
   "(x<1+ )"          => ["(x<1+ «)»: missing_value"]
   "(=1)"             => ["(«=»1): missing_value"]

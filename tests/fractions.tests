@@ -5,26 +5,18 @@ import random
 import unicode
 import ./choices { Choice, convention_count, conventions }
 import ./drawing { random_formula }
-import ./helpers { marked, stated }
+import ./helpers { answer, stated }
 
 const names = Names(["b", "h", "m", "v", "x", "y"], ["e"], [Function("sin")])
 const fractions = "½⅓⅔¼¾⅕⅖⅗⅘⅙⅚⅐⅛⅜⅝⅞⅑⅒".char_list()
 
-// The echo and each warning, or else the refusal.
-fn answer(formula: Str, chosen: Conventions = Conventions {}) -> List<Text> {
-  reading = handmath.parse(formula, names, chosen) catch e {
-    return ["{e.problem} at {e.span.start}..{e.span.end}"]
-  }
-
-  [reading.echo] + reading.warnings.map(warning => {
-    "{warning.question} at {warning.span.start}..{warning.span.end}: {warning.other_echo}"
-  })
-}
-
 // An answer that has no warning, and is the same under every convention.
 fn settled(formula: Str) -> Text {
-  first = answer(formula)[0]
-  for choice in 0..convention_count { expect answer(formula, conventions(choice)) == [first] }
+  first = answer(formula, names)[0]
+  for choice in 0..convention_count {
+    expect answer(formula, names, conventions(choice)) == [first]
+  }
+
   first
 }
 
@@ -49,22 +41,22 @@ test settled {
   "sin ½"     => "sin(1 / 2)"
   "sin^½ x"   => "((sin(x)) ^ (1 / 2))"
   "sin^-½|x|" => "((sin(|x|)) ^ (-(1 / 2)))"
-  "sin^½-x"   => "sign_starts_argument at 6..7"
-  "½+"        => "missing_value at 3..3"
+  "sin^½-x"   => "sin^½«-»x: sign_starts_argument"
+  "½+"        => "½+«»: missing_value"
 }
 
 test answer {
-  "sin ½x" => ["sin((1 / 2) * x)", "argument at 6..7: (sin(1 / 2) * x)"]
-  "e^½x"   => ["((e ^ (1 / 2)) * x)", "exponent at 4..5: (e ^ ((1 / 2) * x))"]
-  "y/⅓x"   => ["(y / ((1 / 3) * x))", "divisor at 5..6: ((y / (1 / 3)) * x)"]
+  "sin ½x", names => ["sin((1 / 2) * x)", "sin ½«x»: argument: (sin(1 / 2) * x)"]
+  "e^½x", names   => ["((e ^ (1 / 2)) * x)", "e^½«x»: exponent: (e ^ ((1 / 2) * x))"]
+  "y/⅓x", names   => ["(y / ((1 / 3) * x))", "y/⅓«x»: divisor: ((y / (1 / 3)) * x)"]
 }
 
 test "a fraction that touches a value follows the convention for x2" {
-  expect answer("x½") == ["(x * (1 / 2))", "trailing_number at 1..3: (x ^ (1 / 2))"]
-  expect answer("x½", Conventions { trailing_number: :exponent })
-    == ["(x ^ (1 / 2))", "trailing_number at 1..3: (x * (1 / 2))"]
-  expect answer("2e½", Conventions { e_notation: :power_of_ten })
-    == ["((2 * e) * (1 / 2))", "trailing_number at 2..4: (2 * (e ^ (1 / 2)))"]
+  expect answer("x½", names) == ["(x * (1 / 2))", "x«½»: trailing_number: (x ^ (1 / 2))"]
+  expect answer("x½", names, Conventions { trailing_number: :exponent })
+    == ["(x ^ (1 / 2))", "x«½»: trailing_number: (x * (1 / 2))"]
+  expect answer("2e½", names, Conventions { e_notation: :power_of_ten })
+    == ["((2 * e) * (1 / 2))", "2e«½»: trailing_number: (2 * (e ^ (1 / 2)))"]
 }
 
 test "the characters that only look like fractions stay refused" {
@@ -76,13 +68,13 @@ test "the characters that only look like fractions stay refused" {
 }
 
 test "a fraction is never multiplied by a number beside it" {
-  expect settled("2½") == "adjacent_numbers at 0..3"
-  expect settled("2 ½") == "adjacent_numbers at 0..4"
-  expect settled("½2") == "adjacent_numbers at 0..3"
-  expect settled("½.5") == "adjacent_numbers at 0..4"
-  expect settled("½⅓") == "adjacent_numbers at 0..5"
-  expect settled("x²½") == "adjacent_numbers at 1..5"
-  expect settled("2e-3½") == "adjacent_numbers at 3..6"
+  expect settled("2½") == "«2½»: adjacent_numbers"
+  expect settled("2 ½") == "«2 ½»: adjacent_numbers"
+  expect settled("½2") == "«½2»: adjacent_numbers"
+  expect settled("½.5") == "«½.5»: adjacent_numbers"
+  expect settled("½⅓") == "«½⅓»: adjacent_numbers"
+  expect settled("x²½") == "x«²½»: adjacent_numbers"
+  expect settled("2e-3½") == "2e-«3½»: adjacent_numbers"
 }
 
 test "brackets may part a fraction from a number, and a function's power needs none" {
@@ -112,7 +104,7 @@ test "a fraction is no part of a name" {
 test "a name that ends in a digit stays whole before a fraction" {
   numbered = Names(["x", "x1"], [], [Function("log"), Function("log2")])
   expect stated("log2½", numbered) == ["log2(1 / 2)"]
-  expect stated("x1½", numbered) == ["(x1 * (1 / 2))", "x1«½»: (x1 ^ (1 / 2))"]
+  expect stated("x1½", numbered) == ["(x1 * (1 / 2))", "x1«½»: trailing_number: (x1 ^ (1 / 2))"]
 }
 
 test "a statement may have fractions, even against a joiner" {
@@ -121,7 +113,7 @@ test "a statement may have fractions, even against a joiner" {
   expect stated("x<½or½<x", names) == ["((x < (1 / 2)) or ((1 / 2) < x))"]
   expect stated("⅓<2½", names) == ["⅓<«2½»: adjacent_numbers"]
   expect stated("⅓<sin ½x", names)
-    == ["((1 / 3) < sin((1 / 2) * x))", "⅓<sin ½«x»: ((1 / 3) < (sin(1 / 2) * x))"]
+    == ["((1 / 3) < sin((1 / 2) * x))", "⅓<sin ½«x»: argument: ((1 / 3) < (sin(1 / 2) * x))"]
 }
 
 test "a fraction is two levels tall" {
@@ -131,20 +123,6 @@ test "a fraction is two levels tall" {
     problem: :too_deep,
     ..,
   }
-}
-
-// The refusal, or the echo and each warning, along with the formula that has its place marked.
-fn placed_answer(formula: Str, chosen: Conventions) -> List<(Text, Text)> {
-  reading = handmath.parse(formula, names, chosen) catch e {
-    return [(marked(formula, e.span), "{e.problem}")]
-  }
-
-  var lines: List<(Text, Text)> = [(formula, reading.echo)]
-  for warning in reading.warnings {
-    lines.push((marked(formula, warning.span), "{warning.question}: {warning.other_echo}"))
-  }
-
-  lines
 }
 
 // Nothing can pull 7 apart, and it's one character, as ⅔ is.
@@ -162,11 +140,15 @@ test "a fraction gets the readings and the refusals that a whole number gets" (
 
     // Two whole numbers would run together. It takes two passes to part three or more.
     formula = drawn.replace("⅔⅔", "⅔ ⅔").replace("⅔⅔", "⅔ ⅔")
-    whole = placed_answer(formula.replace("⅔", "7"), conventions(choice))
-    expected = whole.map(((place, line)) => {
-      (place.replace("7", "⅔"), line.replace("sin(7)", "sin(2 / 3)").replace("7", "(2 / 3)"))
-    })
-
-    expect placed_answer(formula, conventions(choice)) == expected
+    whole = answer(formula.replace("⅔", "7"), names, conventions(choice))
+    expect (formula, answer(formula, names, conventions(choice)))
+      == (formula, whole.map(with_two_thirds))
   }
+}
+
+// Puts ⅔ for each 7 in a line of an answer, as it's typed before the colon and echoed elsewhere.
+fn with_two_thirds(line: Str) -> Text {
+  typed_size = line.find(':') else 0
+  line[..typed_size].replace("7", "⅔")
+    + line[typed_size..].replace("sin(7)", "sin(2 / 3)").replace("7", "(2 / 3)")
 }

@@ -72,8 +72,9 @@ test "a convention says which joiner binds tighter, and a warning shows the othe
   text = "x>0 and x<1 or y=2"
   and_first = "(((x > 0) and (x < 1)) or (y = 2))"
   or_first = "((x > 0) and ((x < 1) or (y = 2)))"
-  expect stated(text) == [and_first, "x>0 and x<1 «or» y=2: {or_first}"]
-  expect stated(text, conventions: or_tighter) == [or_first, "x>0 and x<1 «or» y=2: {and_first}"]
+  expect stated(text) == [and_first, "x>0 and x<1 «or» y=2: joiners: {or_first}"]
+  expect stated(text, conventions: or_tighter)
+    == [or_first, "x>0 and x<1 «or» y=2: joiners: {and_first}"]
   expect "{handmath.parse_statement(text, letter_names()).warnings[0]}"
     == `readers differ on whether "and" or "or" binds tighter, so this could be ` + or_first
 
@@ -95,16 +96,16 @@ fn grouped(outline: Str) -> List<Text> {
 test grouped {
   "A or B or C and D or E"    => [
     "(((A or B) or (C and D)) or E)",
-    "A or B or C «and» D or E: (((A or B) or C) and (D or E))",
+    "A or B or C «and» D or E: joiners: (((A or B) or C) and (D or E))",
   ]
   "A and B or C and D and E"  => [
     "((A and B) or ((C and D) and E))",
-    "A and B «or» C and D and E: (((A and (B or C)) and D) and E)",
+    "A and B «or» C and D and E: joiners: (((A and (B or C)) and D) and E)",
   ]
   "A or (B and C or D) and E" => [
     "(A or (((B and C) or D) and E))",
-    "A or (B and C «or» D) and E: (A or ((B and (C or D)) and E))",
-    "A or (B and C or D) «and» E: ((A or ((B and C) or D)) and E)",
+    "A or (B and C «or» D) and E: joiners: (A or ((B and (C or D)) and E))",
+    "A or (B and C or D) «and» E: joiners: ((A or ((B and C) or D)) and E)",
   ]
   "A or (B and C) or D"       => ["((A or (B and C)) or D)"]
 }

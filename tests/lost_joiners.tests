@@ -1,39 +1,28 @@
 // In x=2orx=3, the text can't say whether a joiner or a product was meant.
 
-import handmath { Conventions, Names }
+import handmath { Names }
 import random
 import ./choices { Choice, convention_count, conventions }
 import ./drawing { pick }
-import ./helpers { alphabet_names, marked, stated }
+import ./helpers { alphabet_names, stated, unmarked }
 
 const alphabet = alphabet_names()
-
-const advice = `these letters could be a joiner, so put spaces around "and" or "or", `
-  + "or type * for a product"
-
-fn answer(text: Str, names: Names, chosen: Conventions) -> Text {
-  handmath.parse_statement(text, names, chosen).echo catch refusal {
-    "{marked(text, refusal.span)}: {refusal}"
-  }
-}
 
 test "a joiner inside a word between two signs is refused under every convention" {
   set_time_limit(120s)
   text = each("x=90°«or» x=270°", "x=π«or» x=0", "x=2«or»x=3", "x>0«and»x>y", "0<t«and»<1")
-  typed = text.replace("«", "").replace("»", "")
+  typed = unmarked(text)
   for choice in 0..convention_count {
-    expect answer(typed, alphabet, conventions(choice)) == "{text}: {advice}"
+    expect stated(typed, alphabet, conventions(choice)) == ["{text}: joiner_in_word"]
   }
 }
 
-fn readings(text: Str) -> List<Text> { stated(text, alphabet) }
-
-test readings {
-  "x=90° or x=270°" => ["((x = (90 * °)) or (x = (270 * °)))"]
-  "x=1or x=2"       => ["((x = 1) or (x = 2))"]
-  "0<floorx<3"      => ["(0 < floor(x) < 3)"]
-  "0<2o*r<3"        => ["(0 < ((2 * o) * r) < 3)"]
-  "y=xor"           => ["(y = ((x * o) * r))"]
+test stated {
+  "x=90° or x=270°", alphabet => ["((x = (90 * °)) or (x = (270 * °)))"]
+  "x=1or x=2", alphabet       => ["((x = 1) or (x = 2))"]
+  "0<floorx<3", alphabet      => ["(0 < floor(x) < 3)"]
+  "0<2o*r<3", alphabet        => ["(0 < ((2 * o) * r) < 3)"]
+  "y=xor", alphabet           => ["(y = ((x * o) * r))"]
 }
 
 test "a joiner that's declared as a name is that name" {
@@ -48,7 +37,7 @@ test "a lost joiner is reported after an unknown name, and before a bad chain" {
 test "a name that would cut a number in two doesn't hold a joiner's letters" {
   names = alphabet_names(["or2"])
   expect stated("x=1or2=y", names) == ["(x = (1 * or2) = y)"]
-  expect answer("x=1or23=y", names, Conventions {}) == "x=1«or»23=y: {advice}"
+  expect stated("x=1or23=y", names) == ["x=1«or»23=y: joiner_in_word"]
 }
 
 // Marks the first joiner in a side that isn't part of one of the declared words.
@@ -96,9 +85,9 @@ test "a statement is refused just if a middle side spells a joiner that no name 
       text += side
     }
 
-    answered = answer(text, names, conventions(choice))
+    answered = stated(text, names, conventions(choice))[0]
     if refused is some(start) {
-      expect answered == "{start}{text[start.size - "«»".size..]}: {advice}"
+      expect answered == "{start}{text[start.size - "«»".size..]}: joiner_in_word"
     } else {
       expect (answered, answered.contains("«")) == (answered, false)
     }

@@ -2,14 +2,14 @@
 
 import ./helpers { alphabet_names, stated }
 
-fn readings(text: Str) -> List<Text> { stated(text, alphabet_names()) }
+const alphabet = alphabet_names()
 
-test readings {
-  "3!=6"        => ["(3 != 6)"]
-  "3*2*1=6"     => ["(((3 * 2) * 1) = 6)"]
-  "sin (π/2)x"  => ["(sin(π / 2) * x)"]
-  "sin((π/2)x)" => ["sin((π / 2) * x)"]
-  "tan-1(x)"    => ["tan((-1) * x)", "tan-1«(»x): (tan(-1) * x)"]
-  "tan^-1(x)"   => ["atan(x)"]
-  "max(1,500)"  => ["max(1, 500)"]
+test stated {
+  "3!=6", alphabet        => ["(3 != 6)"]
+  "3*2*1=6", alphabet     => ["(((3 * 2) * 1) = 6)"]
+  "sin (π/2)x", alphabet  => ["(sin(π / 2) * x)"]
+  "sin((π/2)x)", alphabet => ["sin((π / 2) * x)"]
+  "tan-1(x)", alphabet    => ["tan((-1) * x)", "tan-1«(»x): argument: (tan(-1) * x)"]
+  "tan^-1(x)", alphabet   => ["atan(x)"]
+  "max(1,500)", alphabet  => ["max(1, 500)"]
 }

@@ -13,20 +13,20 @@ test echo {
 }
 
 test refusal {
-  ""          => "«»: a value is missing"
-  "a + * b"   => "a + «*» b: a value is missing"
-  "sin()"     => "sin(«)»: a value is missing"
-  "(a + (b)"  => "«(»a + (b): this bracket has no partner"
-  "a)"        => "a«)»: this bracket has no partner"
-  "(a]"       => "(a«]»: this bracket has no partner"
-  `[a}`       => `[a«}»: this bracket has no partner`
-  "1,5"       => "1«,»5: this symbol can't be used here"
-  "y = 2"     => `y «=» 2: "=" can't be used in a formula`
-  "y\u{1b}"   => "y«\u{1b}»: U+001B can't be used in a formula"
-  "1.2.3"     => "«1.2.3»: a number can have one decimal point, with digits after it"
-  "tan(x)"    => `«tan»(x): "tan" isn't a known name, or a product of known names`
-  "sin(a, b)" => "«sin»(a, b): sin takes 1 argument"
-  "max(a)"    => "«max»(a): max takes at least 2 arguments"
+  ""          => "«»: missing_value"
+  "a + * b"   => "a + «*» b: missing_value"
+  "sin()"     => "sin(«)»: missing_value"
+  "(a + (b)"  => "«(»a + (b): unmatched_bracket"
+  "a)"        => "a«)»: unmatched_bracket"
+  "(a]"       => "(a«]»: unmatched_bracket"
+  `[a}`       => `[a«}»: unmatched_bracket`
+  "1,5"       => "1«,»5: misplaced_symbol"
+  "y = 2"     => "y «=» 2: unexpected_character('=')"
+  "y\u{1b}"   => "y«\u{1b}»: unexpected_character('\\x1b')"
+  "1.2.3"     => "«1.2.3»: malformed_number"
+  "tan(x)"    => `«tan»(x): unknown_name("tan")`
+  "sin(a, b)" => `«sin»(a, b): wrong_argument_count("sin", exactly(1))`
+  "max(a)"    => `«max»(a): wrong_argument_count("max", at_least(2))`
 }
 
 test "the tree tells variables from constants" {
@@ -76,6 +76,5 @@ test "a warning isn't dropped because its reading is too tall" {
   expect echo("2e-3" + "+x".repeat(196)) succeeds
   expect echo("2e-3" + "+x".repeat(197)) fails Refusal { problem: :too_deep, .. }
   expect echo("e²x²" + "+x".repeat(197)) succeeds
-  expect refusal("e^2x²" + "+x".repeat(197))
-    .ends_with("chains or nests more than 200 levels of operations")
+  expect refusal("e^2x²" + "+x".repeat(197)).ends_with(": too_deep")
 }

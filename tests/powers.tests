@@ -20,12 +20,12 @@ test readings {
 }
 
 test refusal {
-  "2²3"      => "2«²3»: two numbers need an operator between them"
-  "x²^3"     => "x²«^»3: this symbol can't be used here"
-  "x⁻"       => "x«⁻»: this symbol can't be used here"
-  "ln^-1 x"  => "«ln^-1» x: ln has no known inverse, and its reciprocal is written 1/ln(…)"
-  "sin^2"    => "sin^2«»: a value is missing"
-  "sin^|n|x" => "sin^«|»n|x: this symbol can't be used here"
+  "2²3"      => "2«²3»: adjacent_numbers"
+  "x²^3"     => "x²«^»3: misplaced_symbol"
+  "x⁻"       => "x«⁻»: misplaced_symbol"
+  "ln^-1 x"  => `«ln^-1» x: no_inverse("ln")`
+  "sin^2"    => "sin^2«»: missing_value"
+  "sin^|n|x" => "sin^«|»n|x: misplaced_symbol"
 }
 
 test "a power after a call's brackets applies after the one on its name" {

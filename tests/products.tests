@@ -20,10 +20,10 @@ test readings {
 }
 
 test refusal {
-  "2 1/2"  => "«2 1»/2: two numbers need an operator between them"
-  "1 000"  => "«1 000»: two numbers need an operator between them"
-  "1/2 3"  => "1/«2 3»: two numbers need an operator between them"
-  "x^2 .5" => "x^«2 .5»: two numbers need an operator between them"
+  "2 1/2"  => "«2 1»/2: adjacent_numbers"
+  "1 000"  => "«1 000»: adjacent_numbers"
+  "1/2 3"  => "1/«2 3»: adjacent_numbers"
+  "x^2 .5" => "x^«2 .5»: adjacent_numbers"
 }
 
 test "the other convention swaps the two readings" {

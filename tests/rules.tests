@@ -4,7 +4,7 @@ import handmath { Expr, Function, Names, Question, Reading }
 import random
 import ./choices { Choice, convention_count, conventions, is_set }
 import ./drawing { pick, random_formula }
-import ./helpers { school_names }
+import ./helpers { answer, school_names, without_grouping }
 
 fn accepted(formula: Str, names: Names, choice: Choice) -> Reading? {
   handmath.parse(formula, names, conventions(choice)) catch e {
@@ -142,8 +142,6 @@ test "the rules hold for every string of up to five pieces" {
   }
 }
 
-fn without_grouping(text: Str) -> Text { text.split_in(ascii_set("()* ")).join("") }
-
 test "a sound formula is accepted, and nothing is dropped or moved" (seed: Int, choice: Choice) {
   var rng = random.new(seed)
   names = school_names()
@@ -208,24 +206,19 @@ test "a sign before any argument is refused, unless it's a minus with no power t
 
       before = without_marks(template[..at]) + pick(edit rng, ["", " "])
       sign = pick(edit rng, ["+", "+", "-", "−", "–"])
-      formula = before + sign + without_marks(template[at..])
+      after = without_marks(template[at..])
+      formula = before + sign + after
       if mark == '~' and sign != "+" {
         expect (formula, accepted(formula, names, choice) is none) == (formula, false)
       } else {
-        span = handmath.Span { start: before.size, end: before.size + sign.size }
-        expect (formula, refusal_of(formula, names, choice))
-          == (formula, handmath.Refusal { problem: :sign_starts_argument, span })
+        expect answer(formula, names, conventions(choice))
+          == ["{before}«{sign}»{after}: sign_starts_argument"]
       }
     }
   }
 }
 
 fn without_marks(template: Str) -> Text { template.split_in(ascii_set("~!")).join("") }
-
-fn refusal_of(formula: Str, names: Names, choice: Choice) -> handmath.Refusal? {
-  _ = handmath.parse(formula, names, conventions(choice)) catch refusal { return refusal }
-  none
-}
 
 test "adjacent numbers are refused wherever they stand, under every convention" {
   set_time_limit(120s)

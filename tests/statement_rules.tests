@@ -4,7 +4,7 @@ import handmath { Conventions, Question, Span, StatementReading }
 import random
 import ./choices { Choice, convention_count, conventions, is_set }
 import ./drawing { pick, random_formula }
-import ./helpers { letter_names, school_names }
+import ./helpers { letter_names, school_names, without_grouping }
 
 // A text, and how the ticket says it's read. It's built up from what `parse` makes of each side.
 data Model { text: Text, echo: Text, others: List<Other> }
@@ -142,8 +142,6 @@ test "a statement's echo parses to the same tree under every convention" {
   }
 }
 
-fn without_grouping(text: Str) -> Text { text.split_in(ascii_set("()[]* ")).join("") }
-
 // The pieces hold no plus sign or power, so the echo only adds brackets, spaces and products.
 fn check_any_text(text: Str, names: handmath.Names) {
   reading = handmath.parse_statement(text, names) catch refusal {
@@ -152,7 +150,8 @@ fn check_any_text(text: Str, names: handmath.Names) {
     return
   }
 
-  expect without_grouping(reading.echo) == without_grouping(text).replace("≥", ">=")
+  respelled = text.replace("[", "(").replace("]", ")").replace("≥", ">=")
+  expect without_grouping(reading.echo) == without_grouping(respelled)
   check_echoes(reading, names, Conventions { joiners: :or_tighter })
 }
 

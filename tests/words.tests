@@ -107,15 +107,15 @@ test "a search that's too long is refused, and the caller can change the limit" 
     ..,
   }
 
-  expect refusal(formula).ends_with("the formula has more ambiguities than the limit of 100")
+  expect refusal(formula).ends_with(": too_ambiguous(100)")
 
   warnings = handmath.parse(formula, school_names(), max_ambiguities: 105).warnings
   expect warnings.count(warning => warning.question == :overlapping_names) == 15
 }
 
 test refusal {
-  "x1E3"  => `x1«E»3: "E" isn't a known name, or a product of known names`
-  "1E2E3" => "1E2«E»3: this symbol can't be used here"
+  "x1E3"  => `x1«E»3: unknown_name("E")`
+  "1E2E3" => "1E2«E»3: misplaced_symbol"
 }
 
 test "the other convention swaps the two readings" {
