@@ -16,7 +16,7 @@ test message {
 }
 
 test "a wrong count of arguments is told the right one" {
-  expect message(:wrong_argument_count("sin", :exactly(1))) == "sin takes 1 argument"
+  expect message(:wrong_argument_count("atan", :exactly(1))) == "atan takes 1 argument"
   expect message(:wrong_argument_count("atan2", :exactly(2))) == "atan2 takes 2 arguments"
   expect message(:wrong_argument_count("max", :at_least(2))) == "max takes at least 2 arguments"
 }

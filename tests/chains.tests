@@ -1,5 +1,5 @@
-import handmath { Link, Refusal, Relation, Span }
-import ./helpers { letter_names, refusal, school_names, stated }
+import handmath { Function, Link, Names, Refusal, Relation, Span }
+import ./helpers { alphabet_names, letter_names, refusal, school_names, stated }
 
 test stated {
   "y=mx+b"            => ["(y = ((m * x) + b))"]
@@ -34,6 +34,19 @@ test stated {
 
 test "parse still refuses an equation" {
   expect refusal("y=mx+b") == `y«=»mx+b: unexpected_character('=')`
+}
+
+test "a statement with two faults is refused for the kind that ranks first" {
+  names = alphabet_names()
+  expect stated("x=2 3 or y==1", names) == ["x=2 3 or y«==»1: adjacent_signs"]
+  expect stated("x=2 3 or (y=1", names) == ["x=2 3 or «(»y=1: unmatched_bracket"]
+  expect stated("1<x>2 3", names) == ["1<x>«2 3»: adjacent_numbers"]
+  expect stated("1<x>2 or y=2orx=3", names) == ["1<x>2 or y=2«or»x=3: joiner_in_word"]
+}
+
+test "f(x) on the left is a product unless f is a function, with no warning either way" {
+  expect stated("f(x)=x^2", alphabet_names()) == ["((f * x) = (x ^ 2))"]
+  expect stated("f(x)=x^2", Names(["x"], [], [Function("f")])) == ["(f(x) = (x ^ 2))"]
 }
 
 test "a chain is flat, and a lone formula is no chain" {

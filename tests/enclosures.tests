@@ -32,6 +32,11 @@ test "brackets around a statement leave a side all its own levels" {
   expect stated("(".repeat(399) + "{echo} = y" + ")".repeat(399)) == ["({echo} = y)"]
 }
 
+test "one more pair is refused, with the whole text as the span" {
+  text = "(".repeat(400) + "x<1" + ")".repeat(400)
+  expect stated(text) == ["«{text}»: too_deep"]
+}
+
 test "deep brackets around a statement are refused before the stack runs out" {
   text = "(".repeat(100_000) + "x<1" + ")".repeat(100_000)
   expect handmath.parse_statement(text, letter_names()) fails Refusal { problem: :too_deep, .. }

@@ -66,6 +66,11 @@ test "the tallest statement's echo can be read, and a taller one is refused" {
   ) fails Refusal { problem: :too_deep, .. }
 }
 
+test "too many joiners are refused, with the whole text as the span" {
+  text = "x=1" + " or x=1".repeat(200)
+  expect stated(text) == ["«{text}»: too_deep"]
+}
+
 const or_tighter = Conventions { joiners: :or_tighter }
 
 test "a convention says which joiner binds tighter, and a warning shows the other" {

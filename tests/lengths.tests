@@ -1,6 +1,6 @@
 // A long text may have fewer ambiguities. test/costs.py measures the memory that this saves.
 
-import handmath { Refusal, Span }
+import handmath { Function, Names, Refusal, Span }
 import ./helpers { school_names }
 
 // Spaces make up the size, since they're quick to read.
@@ -39,6 +39,29 @@ test "a statement's size is that of all its sides" {
     problem: :too_ambiguous(74),
     ..,
   }
+}
+
+test "a long text may take as many further parses as a short one" {
+  set_time_limit(120s)
+  names = Names(["a", "h", "x"], [], [Function("acos"), Function("cosh")])
+  short = "acosh^".repeat(10) + "acosh(x)"
+  long = short.pad_end(100_000)
+
+  // It needs more of them than the 30 ambiguities that the long text may have.
+  expect handmath.parse(short, names, max_ambiguities: 30) fails Refusal {
+    problem: :too_ambiguous(30),
+    ..,
+  }
+
+  reading = handmath.parse(long, names)
+  expect reading == handmath.parse(short, names)
+  questions = reading.warnings.map(warning => warning.question)
+  expect questions.size == 12 and questions.has(:argument)
+  expect questions.count(question => question == :overlapping_names) == 11
+
+  statement = handmath.parse_statement(long, names)
+  expect statement == handmath.parse_statement(short, names)
+  expect statement.warnings.map(warning => warning.question) == questions
 }
 
 test "the largest limit that a caller can pass works on a long text" {

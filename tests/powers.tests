@@ -1,6 +1,6 @@
 import handmath { Conventions }
 import ./choices { Choice, conventions }
-import ./helpers { readings, refusal, school_names }
+import ./helpers { alphabet_names, answer, readings, refusal, school_names }
 
 test readings {
   "3x²y⁻¹⁰"           => ["((3 * (x ^ 2)) * (y ^ (-10)))"]
@@ -26,6 +26,20 @@ test refusal {
   "ln^-1 x"  => `«ln^-1» x: no_inverse("ln")`
   "sin^2"    => "sin^2«»: missing_value"
   "sin^|n|x" => "sin^«|»n|x: misplaced_symbol"
+}
+
+test "a wrong count of arguments is blamed on the name, which takes in the power of an inverse" {
+  (typed, expected) = each(
+    ("tan^-1(x,y)", `«tan^-1»(x,y): wrong_argument_count("atan", exactly(1))`),
+    ("tan⁻¹(x,y)", `«tan⁻¹»(x,y): wrong_argument_count("atan", exactly(1))`),
+    ("tan^2(x,y)", `«tan»^2(x,y): wrong_argument_count("tan", exactly(1))`),
+  )
+  expect answer(typed, alphabet_names()) == [expected]
+}
+
+test "the power on a name is one value, and the only warning is about the argument" {
+  expect answer("sin^2n x", alphabet_names())
+    == ["((sin(n * x)) ^ 2)", "sin^2n «x»: argument: (((sin(n)) ^ 2) * x)"]
 }
 
 test "a power after a call's brackets applies after the one on its name" {

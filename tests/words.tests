@@ -1,5 +1,5 @@
 import handmath { Conventions, Function, Names, Refusal }
-import ./helpers { marked, readings, refusal, school_names }
+import ./helpers { answer, marked, readings, refusal, school_names }
 
 test readings {
   "acosh-1"  => ["(acos(h) - 1)", "(a * cosh(-1))"]
@@ -33,6 +33,12 @@ test "a name never cuts a number, and no warning says that it could" {
   (formula, echo) = each(("log28", "log(28)"), ("log2 8", "log2(8)"), ("log2(8)", "log2(8)"))
   reading = handmath.parse(formula, names)
   expect reading.echo == echo and reading.warnings == []
+}
+
+test "a split that neither convention gives gets no warning" {
+  names = Names(["a", "h", "x", "hx"], [], [Function("acos"), Function("cosh")])
+  conventions = Conventions { overlapping_names: each(handmath.Overlap.all) }
+  expect answer("acoshx", names, conventions) == ["acos(hx)"]
 }
 
 test "a declared name beats a power of ten" {
