@@ -194,7 +194,7 @@ pub fn parse_statement(
   claim if succeeds {
     sides.parse(given) returns first
       and result.tree == first.tree
-      and hides_no_joiner(first.pieces, given)
+      and hides_no_joiner(first.segments, given)
   }
 
   // Each doubt gets a warning, which shows the statement with its side or its joiners read the
@@ -202,9 +202,9 @@ pub fn parse_statement(
   claim if succeeds and sides.parse(given) returns first {
     every doubt in first.doubts {
       if doubt.side is some(at)
-          and given.part(first.pieces[at].span)
+          and given.part(first.segments[at].span)
             .parse(doubt.ambiguity.alone(doubt.index)) returns other {
-        sides.with_side(first.pieces, conventions, at, other.tree) returns whole
+        sides.with_side(first.segments, conventions, at, other.tree) returns whole
           and shows(result.warnings, doubt, whole)
       }
     }
@@ -213,7 +213,7 @@ pub fn parse_statement(
   claim if succeeds and sides.parse(given) returns first {
     every doubt in first.doubts {
       if doubt.side is none {
-        sides.regroup(first.pieces, conventions, :position(doubt.index)) returns whole
+        sides.regroup(first.segments, conventions, :position(doubt.index)) returns whole
           and shows(result.warnings, doubt, whole)
       }
     }
@@ -237,14 +237,14 @@ pub fn parse_statement(
   for index, doubt in first.doubts {
     invariant every done in first.doubts[..index] {
       if done.side is some(at)
-          and input.part(first.pieces[at].span)
+          and input.part(first.segments[at].span)
             .parse(done.ambiguity.alone(done.index)) returns other {
-        sides.with_side(first.pieces, conventions, at, other.tree) returns whole
+        sides.with_side(first.segments, conventions, at, other.tree) returns whole
           and shows(warnings, done, whole)
       }
     }
 
-    other_tree = sides.reread(input, first.pieces, doubt, edit budget) else continue
+    other_tree = sides.reread(input, first.segments, doubt, edit budget) else continue
     warnings.push(StatementWarning {
       question: doubt.ambiguity.question,
       span: doubt.span,

@@ -1,27 +1,27 @@
-// Groups a statement's pieces into a tree, once its sides have been read.
+// Groups a statement's segments into a tree, once its sides have been read.
 
 import ./conventions { Referee }
 import ./expr { Expr, max_height }
-import ./outline { Piece, PieceKind }
+import ./outline { Segment, SegmentKind }
 import ./refusal { Problem, Refusal, Span }
 import ./statement { Joiner, Link, Relation, Statement }
 import ./statement_rules as rules { is_terminated, tree_parts, typed_parts }
 
-pub fn group(pieces: [Piece], edit referee: Referee) -> Statement fails Refusal {
-  proved require is_terminated(pieces)
+pub fn group(segments: [Segment], edit referee: Referee) -> Statement fails Refusal {
+  proved require is_terminated(segments)
 
   claim terminates
   claim if succeeds { referee.has_noted_all(old referee) }
-  claim if succeeds { rules.is_grouping_of(result, pieces) }
+  claim if succeeds { rules.is_grouping_of(result, segments) }
 
-  if pieces is [only, _] and only.kind is :side(tree) { return :formula(tree) }
+  if segments is [only, _] and only.kind is :side(tree) { return :formula(tree) }
 
   too_deep = Refusal {
     problem: :too_deep,
-    span: Span { start: 0, end: pieces[pieces.size - 1].span.end },
+    span: Span { start: 0, end: segments[segments.size - 1].span.end },
   }
 
-  var grouper = Grouper { pieces, at: 0, referee }
+  var grouper = Grouper { segments, at: 0, referee }
   tree = grouper.statement() catch TooDeep(_) { fail too_deep }
   if grouper.next() is not :end { fail grouper.refusal(:misplaced_symbol) }
   if not tree.is_within(max_height) { fail too_deep }
@@ -30,22 +30,22 @@ pub fn group(pieces: [Piece], edit referee: Referee) -> Statement fails Refusal 
   tree
 }
 
-type Grouper { pieces: [Piece], at: Size, referee: Referee }
-  claim is_terminated(@pieces) and @at < @pieces.size
-  claim every method { identical(@pieces, old @pieces) and @at >= old @at }
+type Grouper { segments: [Segment], at: Size, referee: Referee }
+  claim is_terminated(@segments) and @at < @segments.size
+  claim every method { identical(@segments, old @segments) and @at >= old @at }
   claim every method { @referee.has_noted_all(old @referee) }
 
-// The tree has just the parts of the pieces that were read since `from`.
+// The tree has just the parts of the segments that were read since `from`.
 spec fn Grouper.has_read(self, tree: Statement, from: Int) -> Bool {
   @at > from
-    and tree_parts(tree) == typed_parts(@pieces, from, @at)
+    and tree_parts(tree) == typed_parts(@segments, from, @at)
     and rules.joins_sound_chains(tree)
 }
 
-fn Grouper.next(self) -> read PieceKind { @pieces[@at].kind }
+fn Grouper.next(self) -> read SegmentKind { @segments[@at].kind }
 
 fn Grouper.refusal(self, take problem: Problem) -> Refusal {
-  Refusal { problem, span: @pieces[@at].span }
+  Refusal { problem, span: @segments[@at].span }
 }
 
 // Reads all that's directly inside one pair of brackets, or outside them all.
@@ -54,14 +54,14 @@ fn Grouper.statement(edit self) -> Statement {
 
   var tree = @clause(), tighter: Joiner? = none
   while @next() is :joiner(joiner) {
-    decreases @pieces.size - @at
+    decreases @segments.size - @at
     invariant @has_read(tree, old @at)
 
     @at += 1
     spec start = @at
     var right = @clause()
     while @next() is :joiner(following) and following != joiner {
-      decreases @pieces.size - @at
+      decreases @segments.size - @at
       invariant @has_read(right, start)
 
       // The question is asked once here, so that A and B or C and D has one warning.
@@ -79,7 +79,7 @@ fn Grouper.statement(edit self) -> Statement {
 }
 
 fn Grouper.ask_which_is_tighter(edit self) -> Joiner {
-  if @referee.ask(:joiners, @pieces[@at].span) { :either } else { :both }
+  if @referee.ask(:joiners, @segments[@at].span) { :either } else { :both }
 }
 
 // A clause is a chain, or a statement in brackets.
@@ -104,12 +104,12 @@ fn Grouper.chain(edit self) -> Statement {
   start = @at
   first = @side()
   if @next() is not :relation(_) {
-    fail Refusal { problem: :joined_formula, span: @pieces[start].span }
+    fail Refusal { problem: :joined_formula, span: @segments[start].span }
   }
 
   var links = List<Link>(), used = List<Relation>()
   while @next() is :relation(relation) {
-    decreases @pieces.size - @at
+    decreases @segments.size - @at
     invariant rules.is_sound_chain(links) and every link in links { used.has(link.relation) }
 
     if used.any(earlier => clash(earlier, relation)) { fail @refusal(:bad_chain) }
@@ -131,7 +131,7 @@ table clash(earlier: Relation, later: Relation) -> Bool {
 }
 
 fn Grouper.side(edit self) -> Expr {
-  :side(tree) = @pieces[@at].kind else fail @refusal(:missing_value)
+  :side(tree) = @segments[@at].kind else fail @refusal(:missing_value)
   @at += 1
   tree
 }

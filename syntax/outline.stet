@@ -1,5 +1,5 @@
-// Cuts a statement into its sides and the signs, joiners and brackets around them, without reading
-// any side.
+// Cuts a statement into segments, which are its sides and the relations, joiners and brackets
+// around them, without reading any side.
 
 import ./expr { Expr }
 import ./names as naming { Names, char_at }
@@ -10,7 +10,7 @@ import ./statement { Joiner, Relation }
 import ./statement_rules { end_before, is_spelled, is_terminated, means, spells }
 import ./tokens { Bracket }
 
-pub type PieceKind =
+pub type SegmentKind =
   | unread  // This becomes a `:side` once its text has been parsed.
   | side(Expr)
   | relation(Relation)
@@ -19,7 +19,7 @@ pub type PieceKind =
   | close(Bracket)
   | end
 
-pub data Piece { kind: PieceKind, span: Span }
+pub data Segment { kind: SegmentKind, span: Span }
 
 table sign(spelling: Str) -> Relation? {
   "="         => :equal
@@ -31,41 +31,42 @@ table sign(spelling: Str) -> Relation? {
   else        => none
 }
 
-pub fn cut(input: Input) -> List<Piece> fails Refusal {
+pub fn cut(input: Input) -> List<Segment> fails Refusal {
   claim if succeeds {
-    spells(result, input) and every piece in result { piece.kind is not :side(_) }
+    spells(result, input) and every segment in result { segment.kind is not :side(_) }
   }
 
   dividers = find_dividers(input)
-  var pieces = List<Piece>(), at = 0
+  var segments = List<Segment>(), at = 0
   for index, divider in dividers {
-    invariant at == end_before(dividers, index) and at == end_before(pieces, pieces.size)
+    invariant at == end_before(dividers, index) and at == end_before(segments, segments.size)
 
-    invariant every i, piece in pieces {
-      piece.kind is not :side(_)
-        and (piece.kind is :end) == (index == dividers.size and i == pieces.size - 1)
+    invariant every i, segment in segments {
+      segment.kind is not :side(_)
+        and (segment.kind is :end) == (index == dividers.size and i == segments.size - 1)
     }
 
-    invariant pieces.size >= index
+    invariant segments.size >= index
 
     side = trimmed(input.formula, Span { start: at, end: divider.span.start })
-    if side.start < side.end { pieces.push(Piece { kind: :unread, span: side }) }
-    pieces.push(divider)
+    if side.start < side.end { segments.push(Segment { kind: :unread, span: side }) }
+    segments.push(divider)
     at = divider.span.end
   }
 
-  check_brackets(pieces)
-  check_neighbors(pieces)
-  pieces
+  check_brackets(segments)
+  check_neighbors(segments)
+  segments
 }
 
-// Finds every piece that isn't a side. A pair of brackets with no divider in it is part of a side.
-fn find_dividers(input: Input) -> List<Piece> {
+// Finds every segment that isn't a side. A pair of brackets with no divider in it is part of a
+// side.
+fn find_dividers(input: Input) -> List<Segment> {
   claim is_terminated(result) and are_dividers(result, input)
   claim result[result.size - 1].span.end == input.formula.size
 
   text = input.formula
-  var dividers = List<Piece>(), at = 0
+  var dividers = List<Segment>(), at = 0
   while at < text.size {
     decreases text.size - at
     invariant every divider in dividers { divider.kind is not :end and divider.span.end <= at }
@@ -74,7 +75,7 @@ fn find_dividers(input: Input) -> List<Piece> {
     if kind is some(:close(bracket)) and dividers.last()?.kind == :open(bracket) {
       _ = dividers.pop()
     } else if kind is some(found) {
-      dividers.push(Piece { kind: found, span: Span { start: at, end: at + size } })
+      dividers.push(Segment { kind: found, span: Span { start: at, end: at + size } })
     }
 
     at += size
@@ -82,20 +83,20 @@ fn find_dividers(input: Input) -> List<Piece> {
 
   // A lone formula keeps even its stray brackets, so that it's refused just as `parse` refuses it.
   if not dividers.any(is_connective) { dividers.clear() }
-  dividers.push(Piece { kind: :end, span: Span { start: text.size, end: text.size } })
+  dividers.push(Segment { kind: :end, span: Span { start: text.size, end: text.size } })
   dividers
 }
 
-spec fn are_dividers(pieces: [Piece], input: Input) -> Bool {
-  every at, piece in pieces {
-    piece.kind is not :side(_)
-      and is_spelled(piece, input)
-      and end_before(pieces, at) <= piece.span.start
+spec fn are_dividers(segments: [Segment], input: Input) -> Bool {
+  every at, segment in segments {
+    segment.kind is not :side(_)
+      and is_spelled(segment, input)
+      and end_before(segments, at) <= segment.span.start
   }
 }
 
 // The divider that the text starts with, if any, and how many bytes to move on by.
-fn leading_divider(text: Str, input: Input) -> (PieceKind?, Int) {
+fn leading_divider(text: Str, input: Input) -> (SegmentKind?, Int) {
   proved require not text.is_empty()
 
   claim result.1 > 0 and text.is_boundary(result.1)
@@ -120,12 +121,12 @@ fn leading_divider(text: Str, input: Input) -> (PieceKind?, Int) {
   }
 }
 
-fn joiner(word: Str, names: Names) -> PieceKind? {
+fn joiner(word: Str, names: Names) -> SegmentKind? {
   spelled = try Joiner.all.first_where(candidate => candidate.word == word)
   if names.meaning(word) is none { :joiner(spelled) } else { none }
 }
 
-fn is_connective(piece: Piece) -> Bool { piece.kind is :relation(_) | :joiner(_) }
+fn is_connective(segment: Segment) -> Bool { segment.kind is :relation(_) | :joiner(_) }
 
 fn trimmed(text: Str, span: Span) -> Span {
   proved require text.slice(span.start, span.end) is not none
@@ -158,12 +159,12 @@ fn first_char(text: Str) -> Char {
   rest.next_char() else panic("the text isn't empty")
 }
 
-fn check_brackets(pieces: [Piece]) {
-  var unclosed = List<Piece>()
-  for piece in pieces {
-    if piece.kind is :open(_) { unclosed.push(piece) }
-    if piece.kind is :close(bracket) and unclosed.pop()?.kind != :open(bracket) {
-      fail Refusal { problem: :unmatched_bracket, span: piece.span }
+fn check_brackets(segments: [Segment]) {
+  var unclosed = List<Segment>()
+  for segment in segments {
+    if segment.kind is :open(_) { unclosed.push(segment) }
+    if segment.kind is :close(bracket) and unclosed.pop()?.kind != :open(bracket) {
+      fail Refusal { problem: :unmatched_bracket, span: segment.span }
     }
   }
 
@@ -173,16 +174,16 @@ fn check_brackets(pieces: [Piece]) {
 }
 
 // In x=2orx=3, the text can't say whether a joiner or a product was meant.
-pub fn check_middle_sides(pieces: [Piece], input: Input) fails Refusal {
-  proved require spells(pieces, input)
+pub fn check_middle_sides(segments: [Segment], input: Input) fails Refusal {
+  proved require spells(segments, input)
 
-  claim if succeeds { statement_rules.hides_no_joiner(pieces, input) }
+  claim if succeeds { statement_rules.hides_no_joiner(segments, input) }
 
-  for at in 1..pieces.size - 1 {
-    if pieces[at - 1].kind is :relation(_)
-        and pieces[at].kind is :side(_)
-        and pieces[at + 1].kind is :relation(_)
-        and find_loose_joiner(input, pieces[at].span) is some(span) {
+  for at in 1..segments.size - 1 {
+    if segments[at - 1].kind is :relation(_)
+        and segments[at].kind is :side(_)
+        and segments[at + 1].kind is :relation(_)
+        and find_loose_joiner(input, segments[at].span) is some(span) {
       fail Refusal { problem: :joiner_in_word, span }
     }
   }
@@ -209,10 +210,10 @@ fn find_loose_joiner(input: Input, side: Span) -> Span? {
 }
 
 // This comes before the sides are read, or sin(x<1) would be told that its argument is missing.
-fn check_neighbors(pieces: [Piece]) {
-  for at in 1..pieces.size {
-    before = pieces[at - 1]
-    after = pieces[at]
+fn check_neighbors(segments: [Segment]) {
+  for at in 1..segments.size {
+    before = segments[at - 1]
+    after = segments[at]
     match (before.kind, after.kind) {
       (:relation(_), :relation(_)) => fail Refusal {
         problem: :adjacent_signs,
@@ -222,7 +223,7 @@ fn check_neighbors(pieces: [Piece]) {
       // A statement in brackets is never a value.
       (:unread | :relation(_), :open(_)) => {
         inner =
-          pieces[at..].first_where(is_connective) else panic("these brackets hold a statement")
+          segments[at..].first_where(is_connective) else panic("these brackets hold a statement")
         fail Refusal { problem: :misplaced_symbol, span: inner.span }
       }
       (:close(_), :unread | :relation(_) | :open(_)) => fail Refusal {

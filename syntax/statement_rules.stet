@@ -1,41 +1,45 @@
 // Defines the terms that the claims about statements use. None of this is built.
 
 import ./expr { Expr }
-import ./outline { Piece, PieceKind }
+import ./outline { Segment, SegmentKind }
 import ./readings { Input }
 import ./rules { is_blank, is_held_by_name }
 import ./statement { Joiner, Link, Relation, Statement }
 
-// The tree comes from the text, by way of pieces that keep the rules below.
+// The tree comes from the text, by way of segments that keep the rules below.
 pub spec fn is_reading_of(tree: Statement, input: Input) -> Bool {
   opaque
 
-  any pieces: List<Piece> { spells(pieces, input) and is_grouping_of(tree, pieces) }
+  any segments: List<Segment> { spells(segments, input) and is_grouping_of(tree, segments) }
 }
 
-// The pieces are the whole text, in order, with only spaces left out.
-pub spec fn spells(pieces: [Piece], input: Input) -> Bool {
-  is_terminated(pieces)
-    and pieces[pieces.size - 1].span.end == input.formula.size
-    and every at, piece in pieces {
-      is_blank(input.formula, end_before(pieces, at), piece.span.start) and is_spelled(piece, input)
+// The segments are the whole text, in order, with only spaces left out.
+pub spec fn spells(segments: [Segment], input: Input) -> Bool {
+  is_terminated(segments)
+    and segments[segments.size - 1].span.end == input.formula.size
+    and every at, segment in segments {
+      is_blank(input.formula, end_before(segments, at), segment.span.start)
+        and is_spelled(segment, input)
     }
 }
 
-pub spec fn end_before(pieces: [Piece], at: Int) -> Int { pieces.get(at - 1)?.span.end else 0 }
-
-// There's one `:end`, and it comes last.
-pub spec fn is_terminated(pieces: [Piece]) -> Bool {
-  pieces.size > 0 and every at, piece in pieces { (piece.kind is :end) == (at == pieces.size - 1) }
+pub spec fn end_before(segments: [Segment], at: Int) -> Int {
+  segments.get(at - 1)?.span.end else 0
 }
 
-pub spec fn is_spelled(piece: Piece, input: Input) -> Bool {
-  input.formula.slice(piece.span.start, piece.span.end) is some(text)
-    and means(text, piece.kind, input)
+// There's one `:end`, and it comes last.
+pub spec fn is_terminated(segments: [Segment]) -> Bool {
+  segments.size > 0
+    and every at, segment in segments { (segment.kind is :end) == (at == segments.size - 1) }
+}
+
+pub spec fn is_spelled(segment: Segment, input: Input) -> Bool {
+  input.formula.slice(segment.span.start, segment.span.end) is some(text)
+    and means(text, segment.kind, input)
 }
 
 // A side keeps every rule that a formula does, and a declared name is never a joiner.
-pub spec fn means(text: Str, kind: PieceKind, input: Input) -> Bool {
+pub spec fn means(text: Str, kind: SegmentKind, input: Input) -> Bool {
   match kind {
     :unread => true
     :side(tree) => Input { ..input, formula: text }.allows(tree)
@@ -54,13 +58,13 @@ pub spec fn means(text: Str, kind: PieceKind, input: Input) -> Bool {
 }
 
 // Wherever a side between two signs spells a joiner, one declared name holds all of those letters.
-pub spec fn hides_no_joiner(pieces: [Piece], input: Input) -> Bool {
-  every at in 1..pieces.size - 1 {
-    if pieces[at - 1].kind is :relation(_)
-        and pieces[at].kind is :side(_)
-        and pieces[at + 1].kind is :relation(_) {
-      every start in pieces[at].span.start..pieces[at].span.end {
-        not has_loose_joiner(input, start, pieces[at].span.end)
+pub spec fn hides_no_joiner(segments: [Segment], input: Input) -> Bool {
+  every at in 1..segments.size - 1 {
+    if segments[at - 1].kind is :relation(_)
+        and segments[at].kind is :side(_)
+        and segments[at + 1].kind is :relation(_) {
+      every start in segments[at].span.start..segments[at].span.end {
+        not has_loose_joiner(input, start, segments[at].span.end)
       }
     }
   }
@@ -74,10 +78,10 @@ pub spec fn has_loose_joiner(input: Input, start: Int, limit: Int) -> Bool {
   }
 }
 
-// The tree has the pieces' sides, signs and joiners, in their order, and no others. It's also short
-// enough to recurse over.
-pub spec fn is_grouping_of(tree: Statement, pieces: [Piece]) -> Bool {
-  tree_parts(tree) == typed_parts(pieces, 0, pieces.size)
+// The tree has the segments' sides, signs and joiners, in their order, and no others. It's also
+// short enough to recurse over.
+pub spec fn is_grouping_of(tree: Statement, segments: [Segment]) -> Bool {
+  tree_parts(tree) == typed_parts(segments, 0, segments.size)
     and (tree is :formula(_) or joins_sound_chains(tree))
     and fits(tree, 200)
 }
@@ -97,15 +101,15 @@ pub spec fn link_parts(links: [Link]) -> [Part] {
   links.flat_map(link => [Part.relation(link.relation), Part.side(link.side)])
 }
 
-pub spec fn typed_parts(pieces: [Piece], from: Int, to: Int) -> [Part] {
-  if 0 <= from <= to <= pieces.size {
-    pieces[from..to].flat_map(piece => piece_parts(piece.kind))
+pub spec fn typed_parts(segments: [Segment], from: Int, to: Int) -> [Part] {
+  if 0 <= from <= to <= segments.size {
+    segments[from..to].flat_map(segment => segment_parts(segment.kind))
   } else {
     []
   }
 }
 
-spec fn piece_parts(kind: PieceKind) -> [Part] {
+spec fn segment_parts(kind: SegmentKind) -> [Part] {
   match kind {
     :unread => [:unread]
     :side(tree) => [:side(tree)]
