@@ -5,14 +5,16 @@ import ./expr { Expr, max_height }
 import ./outline { Segment, SegmentKind }
 import ./refusal { Problem, Refusal, Span }
 import ./statement { Joiner, Link, Relation, Statement }
-import ./statement_rules as rules { is_terminated, tree_parts, typed_parts }
+import ./statement_rules {
+  is_grouping_of, is_sound_chain, is_terminated, joins_sound_chains, tree_parts, typed_parts,
+}
 
 pub fn group(segments: [Segment], edit referee: Referee) -> Statement fails Refusal {
   proved require is_terminated(segments)
 
   claim terminates
   claim if succeeds { referee.has_noted_all(old referee) }
-  claim if succeeds { rules.is_grouping_of(result, segments) }
+  claim if succeeds { is_grouping_of(result, segments) }
 
   if segments is [only, _] and only.kind is :side(tree) { return :formula(tree) }
 
@@ -37,9 +39,7 @@ type Grouper { segments: [Segment], at: Size, referee: Referee }
 
 // The tree has just the parts of the segments that were read since `from`.
 spec fn Grouper.has_read(self, tree: Statement, from: Int) -> Bool {
-  @at > from
-    and tree_parts(tree) == typed_parts(@segments, from, @at)
-    and rules.joins_sound_chains(tree)
+  @at > from and tree_parts(tree) == typed_parts(@segments, from, @at) and joins_sound_chains(tree)
 }
 
 fn Grouper.next(self) -> read SegmentKind { @segments[@at].kind }
@@ -110,7 +110,7 @@ fn Grouper.chain(edit self) -> Statement {
   var links = List<Link>(), used = List<Relation>()
   while @next() is :relation(relation) {
     decreases @segments.size - @at
-    invariant rules.is_sound_chain(links) and every link in links { used.has(link.relation) }
+    invariant is_sound_chain(links) and every link in links { used.has(link.relation) }
 
     if used.any(earlier => clash(earlier, relation)) { fail @refusal(:bad_chain) }
 

@@ -21,7 +21,7 @@ pub type SegmentKind =
 
 pub data Segment { kind: SegmentKind, span: Span }
 
-table sign(spelling: Str) -> Relation? {
+table relation_for(spelling: Str) -> Relation? {
   "="         => :equal
   "!=" or "≠" => :not_equal
   "<"         => :less
@@ -112,7 +112,7 @@ fn leading_divider(text: Str, input: Input) -> (SegmentKind?, Int) {
 
   takes_equals = first is '<' | '>' | '!' and text.get(1) is some('=')
   size = if takes_equals { 2 } else { first.utf8_size() }
-  if sign(text[..size]) is some(relation) { return (:relation(relation), size) }
+  if relation_for(text[..size]) is some(relation) { return (:relation(relation), size) }
 
   match tokens.symbol(first) {
     some(:open(bracket)) => (:open(bracket), size)

@@ -17,7 +17,7 @@ pub table Joiner | word: Str {
   either         | "or"
 }
 
-// A sign of a chain, and the side that follows it.
+// A relation of a chain, and the side that follows it.
 pub data Link { relation: Relation, side: Expr }
 
 // A chain is its first side and one or more links. A `formula` is only ever the whole tree.

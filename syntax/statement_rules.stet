@@ -57,7 +57,8 @@ pub spec fn means(text: Str, kind: SegmentKind, input: Input) -> Bool {
   }
 }
 
-// Wherever a side between two signs spells a joiner, one declared name holds all of those letters.
+// Wherever a side between two relations spells a joiner, one declared name holds all of those
+// letters.
 pub spec fn hides_no_joiner(segments: [Segment], input: Input) -> Bool {
   every at in 1..segments.size - 1 {
     if segments[at - 1].kind is :relation(_)
@@ -78,7 +79,7 @@ pub spec fn has_loose_joiner(input: Input, start: Int, limit: Int) -> Bool {
   }
 }
 
-// The tree has the segments' sides, signs and joiners, in their order, and no others. It's also
+// The tree has the segments' sides, relations and joiners, in their order, and no others. It's also
 // short enough to recurse over.
 pub spec fn is_grouping_of(tree: Statement, segments: [Segment]) -> Bool {
   tree_parts(tree) == typed_parts(segments, 0, segments.size)

@@ -188,8 +188,8 @@ fn Scanner.read_number(edit self, size: Int) {
   proved require 0 < size <= @formula.size - @at
     and @formula.bytes[@at..@at + size].all(byte => numeric.has(byte))
 
-  (whole, fraction) = @rest()[..size].cut('.')
-  if fraction is some(places) and (places.is_empty() or places.has('.')) {
+  (whole, after_point) = @rest()[..size].cut('.')
+  if after_point is some(places) and (places.is_empty() or places.has('.')) {
     fail Refusal { problem: :malformed_number, span: @span(size) }
   }
 

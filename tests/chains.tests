@@ -57,16 +57,17 @@ test "a chain is flat, and a lone formula is no chain" {
   expect handmath.parse_statement("(x)", letter_names()).tree == :formula(:variable("x"))
 }
 
-test "a chain is refused at the first sign that makes it point both ways or have != twice" {
-  signs = List.filled_by(4, _ => each(Relation.all).symbol)
+test "a chain is refused at the first relation that makes it point both ways or have != twice" {
+  relations = List.filled_by(4, _ => each(Relation.all).symbol)
   var typed: Text = "x", up = false, down = false, unequal = 0
-  for sign in signs {
-    up = up or sign.has('<')
-    down = down or sign.has('>')
-    if sign == "!=" { unequal += 1 }
+  for relation in relations {
+    up = up or relation.has('<')
+    down = down or relation.has('>')
+    if relation == "!=" { unequal += 1 }
     if (up and down) or unequal == 2 {
-      span = Span { start: typed.size + 1, end: typed.size + 1 + sign.size }
-      expect handmath.parse_statement("x {signs.join(" x ")} x", letter_names()) fails Refusal {
+      span = Span { start: typed.size + 1, end: typed.size + 1 + relation.size }
+      text = "x {relations.join(" x ")} x"
+      expect handmath.parse_statement(text, letter_names()) fails Refusal {
         problem: :bad_chain,
         span,
       }
@@ -74,7 +75,7 @@ test "a chain is refused at the first sign that makes it point both ways or have
       return
     }
 
-    typed += " {sign} x"
+    typed += " {relation} x"
   }
 
   expect stated(typed) == ["({typed})"]

@@ -8,7 +8,7 @@ import ./helpers { alphabet_names, stated, unmarked }
 
 const alphabet = alphabet_names()
 
-test "a joiner inside a word between two signs is refused under every convention" {
+test "a joiner inside a word between two relations is refused under every convention" {
   set_time_limit(120s)
   text = each("x=90°«or» x=270°", "x=π«or» x=0", "x=2«or»x=3", "x>0«and»x>y", "0<t«and»<1")
   typed = unmarked(text)

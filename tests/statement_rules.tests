@@ -52,15 +52,20 @@ fn combined(parts: [Model], gaps: [Text], echo_of: fn([Text]) -> Text) -> Model 
 
 fn random_chain(edit rng: random.Rng, choice: Choice) -> Model {
   usable = pick(edit rng, ["= < <= ≤", "= > >= ≥"]).words().list()
-  var signs = List.filled_by(1 + rng.below(3), _ => pick(edit rng, usable))
-  if rng.below(3) == 0 { signs[rng.below(signs.size)] = pick(edit rng, ["!=", "≠"]) }
+  var relations = List.filled_by(1 + rng.below(3), _ => pick(edit rng, usable))
+  if rng.below(3) == 0 {
+    relations[rng.below(relations.size)] = pick(edit rng, ["!=", "≠"])
+  }
 
-  sides = List.filled_by(signs.size + 1, _ => random_side(edit rng, choice))
-  gaps = [""] + signs.map(sign => pick(edit rng, ["", " "]) + sign + pick(edit rng, ["", "\u{a0}"]))
+  sides = List.filled_by(relations.size + 1, _ => random_side(edit rng, choice))
+  gaps = [""] + relations.map(
+    relation => pick(edit rng, ["", " "]) + relation + pick(edit rng, ["", "\u{a0}"])
+  )
   combined(sides, gaps, echoes => {
     var echo = echoes[0]
-    for at, sign in signs {
-      echo += " {sign.replace("≤", "<=").replace("≥", ">=").replace("≠", "!=")} {echoes[at + 1]}"
+    for at, relation in relations {
+      symbol = relation.replace("≤", "<=").replace("≥", ">=").replace("≠", "!=")
+      echo += " {symbol} {echoes[at + 1]}"
     }
 
     "({echo})"
@@ -180,7 +185,7 @@ test "and so is a longer statement with a slip in it" (seed: Int) {
   }
 }
 
-test "a text with no sign or joiner gets just the answer that parse gives" (
+test "a text with no relation or joiner gets just the answer that parse gives" (
   seed: Int,
   choice: Choice,
 ) {
