@@ -6,7 +6,7 @@ import ./expr { Expr, Operator }
 import ./names as naming { Function, Names, char_at }
 import ./refusal { Refusal, Span }
 import ./rules { is_name_at, keeps_names_whole }
-import ./splits
+import ./splits { numeric }
 
 pub type Bracket = round | square | curly
 
@@ -45,7 +45,6 @@ pub fn Token.has_several_digits(self) -> Bool {
   if digits.has('.') { @span.end - @span.start > 2 } else { digits.size > 1 }
 }
 
-const numeric = ascii_set("0123456789.")
 const superscript_digits = "⁰¹²³⁴⁵⁶⁷⁸⁹".char_list()
 
 pub table symbol(c: Char) -> Kind? {
@@ -263,9 +262,9 @@ fn Scanner.read_word(edit self, edit referee: Referee) {
     name_stays_in_word(@formula, @names, origin, word, start, end)
   }
 
-  var ends = piece_ends(word, @names)
+  var ends = splits.piece_ends(word, @names)
   for start in 0..word.size {
-    invariant lists_pieces(ends, word, @names)
+    invariant splits.lists_pieces(ends, word, @names)
 
     if is_e_notation(@formula, @at + start) {
       prove word[start] < 128 and word.is_boundary(start + 1)
@@ -273,7 +272,7 @@ fn Scanner.read_word(edit self, edit referee: Referee) {
     }
   }
 
-  cuts = split_word(ends, @span(word.size), edit referee)
+  cuts = splits.split_word(ends, @span(word.size), edit referee)
     else fail Refusal { problem: :unknown_name(word), span: @span(word.size) }
   prove every i in 0..cuts.size {
     every j in i + 2..cuts.size { not is_name_at(word, @names, cuts[i], cuts[j]) }
@@ -344,40 +343,6 @@ fn is_e_notation(formula: Str, at: Int) -> Bool {
   not power.is_empty() and not power.has('.')
 }
 
-// Each stretch of overlapping names is a question of its own, so acoshxacosh has two.
-fn split_word(ends: [List<Int>], word: Span, edit referee: Referee) -> List<Int>? {
-  proved require splits.points_forward(ends) and word.end == word.start + ends.size
-
-  claim referee.has_noted_all(old referee)
-  claim if result is some(cuts) { splits.splits_up_to(ends, cuts, ends.size) }
-
-  var cuts: List<Int> = [0], at = 0
-  while at < ends.size {
-    decreases ends.size - at
-    invariant 0 <= at <= ends.size and splits.splits_up_to(ends, cuts, at)
-
-    stretch = splits.stretch_at(ends, at)
-    span = Span { start: word.start + at, end: word.start + at + stretch.size }
-    chosen = try choose_split(stretch, span, edit referee)
-    cuts.append(chosen[1..].map(cut => at + cut))
-    at += stretch.size
-  }
-
-  cuts
-}
-
-fn choose_split(ends: [List<Int>], span: Span, edit referee: Referee) -> List<Int>? {
-  proved require splits.points_forward(ends)
-
-  from_left = try splits.longest_first(ends)
-  from_right = splits.longest_last(ends) else panic("a word that splits does so from either end")
-  if from_left != from_right and referee.ask(:overlapping_names, span) {
-    from_right
-  } else {
-    from_left
-  }
-}
-
 pub fn leading_word(text: Str) -> Str {
   claim text.starts_with(result)
   claim ends_word(text, result.size)
@@ -393,71 +358,18 @@ fn name_kind(name: Str, names: Names) -> Kind? {
   }
 }
 
-// For each position in a word, lists the ends of the names and numbers that begin there. None ends
-// inside a number, or "log100" could be read as the log10 of 0.
-fn piece_ends(word: Str, names: Names) -> List<List<Int>> {
-  claim lists_pieces(result, word, names)
-
-  var ends = List.filled(word.size, List<Int>())
-  for start in 0..word.size {
-    invariant every from in 0..start { lists_ends(ends[from], word, names, from) }
-    invariant every from in start..word.size { ends[from].is_empty() }
-
-    if not can_cut(word, start) { continue }
-
-    ends[start] = if numeric.has(word[start]) {
-      [word.skip(start, numeric)]
-    } else {
-      name_ends(word, names, start)
-    }
-  }
-
-  ends
-}
-
-fn name_ends(word: Str, names: Names, start: Size) -> List<Int> {
-  proved require word.is_boundary(start)
-
-  claim every end: Int {
-    result.has(end) == (names.has_at(word, start, end) and can_cut(word, end))
-  }
-
-  sizes = names.prefix_sizes(word[start..])
-  prove every end in start..=word.size { sizes.has(end - start) == names.has_at(word, start, end) }
-  sizes.map(size => start + size).filter(end => can_cut(word, end))
-}
-
 // Says whether some declared name that's typed here takes in all of the span.
 pub fn is_inside_name(text: Str, names: Names, span: Span) -> Bool {
   claim if result { rules.is_held_by_name(text, names, span.start, span.end) }
 
   for start in reverse max(0, span.end - names.longest_size)..span.start + 1 {
-    if text.is_boundary(start) and name_ends(text, names, start).any(end => end >= span.end) {
+    if text.is_boundary(start)
+        and splits.name_ends(text, names, start).any(end => end >= span.end) {
       return true
     }
   }
 
   false
-}
-
-fn can_cut(word: Str, at: Int) -> Bool {
-  is_inside_number = 0 < at < word.size and numeric.has(word[at - 1]) and numeric.has(word[at])
-  word.is_boundary(at) and not is_inside_number
-}
-
-spec fn lists_pieces(ends: [List<Int>], word: Str, names: Names) -> Bool {
-  ends.size == word.size and every start, listed in ends { lists_ends(listed, word, names, start) }
-}
-
-// Every name that starts here is listed, and a number takes in all its digits and nothing else.
-spec fn lists_ends(listed: [Int], word: Str, names: Names, start: Int) -> Bool {
-  (every end: Int {
-    if is_name_at(word, names, start, end) { listed.has(end) }
-  })
-    and listed.all(end => start < end and word.is_boundary(end))
-    and if word.get(start) is some(byte) and numeric.has(byte) {
-      every end in listed { end == word.skip(start, numeric) }
-    }
 }
 
 // A name that starts in a word ends there too, so it's enough to look at one word at a time.
