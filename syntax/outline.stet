@@ -173,42 +173,6 @@ fn check_brackets(segments: [Segment]) {
   }
 }
 
-// In x=2orx=3, the text can't say whether a joiner or a product was meant.
-pub fn check_middle_sides(segments: [Segment], input: Input) fails Refusal {
-  proved require spells(segments, input)
-
-  claim if succeeds { statement_rules.hides_no_joiner(segments, input) }
-
-  for at in 1..segments.size - 1 {
-    if segments[at - 1].kind is :relation(_)
-        and segments[at].kind is :side(_)
-        and segments[at + 1].kind is :relation(_)
-        and find_loose_joiner(input, segments[at].span) is some(span) {
-      fail Refusal { problem: :joiner_in_word, span }
-    }
-  }
-}
-
-// The first "and" or "or" in a side that isn't part of a declared name, as it is in "floor".
-fn find_loose_joiner(input: Input, side: Span) -> Span? {
-  proved require side.end <= input.formula.size
-
-  claim if result is none {
-    every start in side.start..side.end {
-      not statement_rules.has_loose_joiner(input, start, side.end)
-    }
-  }
-
-  for start in side.start..side.end {
-    rest = input.formula.bytes[start..side.end]
-    spelled = Joiner.all.first_where(candidate => rest.starts_with(candidate.word)) else continue
-    span = Span { start, end: start + spelled.word.size }
-    if not tokens.is_inside_name(input.formula, input.names, span) { return span }
-  }
-
-  none
-}
-
 // This comes before the sides are read, or sin(x<1) would be told that its argument is missing.
 fn check_neighbors(segments: [Segment]) {
   for at in 1..segments.size {

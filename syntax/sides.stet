@@ -4,6 +4,7 @@
 import ./clauses
 import ./conventions as settling { Ambiguity, Conventions, Overruled, Referee }
 import ./expr { Expr }
+import ./lost_joiners
 import ./outline { Segment }
 import ./readings { Budget, Input, Parsed }
 import ./refusal as refusing { Refusal, Span }
@@ -71,7 +72,7 @@ pub fn parse(input: Input) -> ParsedStatement fails Refusal {
 
   // This comes after the sides are read, so that an undeclared "floor" is called an unknown name,
   // and before they're grouped, so that x>0andx<1 isn't called a bad chain.
-  outline.check_middle_sides(segments, input)
+  lost_joiners.check_middle_sides(segments, input)
 
   var referee = Referee(input.conventions)
   tree = clauses.group(segments, edit referee)

@@ -358,20 +358,6 @@ fn name_kind(name: Str, names: Names) -> Kind? {
   }
 }
 
-// Says whether some declared name that's typed here takes in all of the span.
-pub fn is_inside_name(text: Str, names: Names, span: Span) -> Bool {
-  claim if result { rules.is_held_by_name(text, names, span.start, span.end) }
-
-  for start in reverse max(0, span.end - names.longest_size)..span.start + 1 {
-    if text.is_boundary(start)
-        and splits.name_ends(text, names, start).any(end => end >= span.end) {
-      return true
-    }
-  }
-
-  false
-}
-
 // A name that starts in a word ends there too, so it's enough to look at one word at a time.
 proof fn name_stays_in_word(
   formula: Str,
