@@ -7,7 +7,7 @@ import ./refusal { Refusal, Span }
 import ./rules {
   Fraction, Mark, is_terminated, joins_numbers, keeps_numbers_apart, token_marks, tree_marks,
 }
-import ./tokens as scanning { Kind, Token }
+import ./tokens { Kind, Token }
 
 // The brackets and bars have to be paired already.
 pub fn group(tokens: [Token], names: Names, edit referee: Referee) -> Expr fails Refusal {

@@ -6,6 +6,7 @@ import ./names as naming { Names, char_at }
 import ./readings { Input }
 import ./refusal { Refusal, Span }
 import ./rules { is_blank }
+import ./scanning
 import ./statement { Joiner, Relation }
 import ./statement_rules { end_before, is_spelled, is_terminated, means, spells }
 import ./tokens { Bracket }
@@ -106,7 +107,7 @@ fn leading_divider(text: Str, input: Input) -> (SegmentKind?, Int) {
 
   first = first_char(text)
   if naming.starts_name(first) {
-    word = tokens.leading_word(text)
+    word = scanning.leading_word(text)
     return (joiner(word, input.names), word.size)
   }
 
@@ -114,7 +115,7 @@ fn leading_divider(text: Str, input: Input) -> (SegmentKind?, Int) {
   size = if takes_equals { 2 } else { first.utf8_size() }
   if relation_for(text[..size]) is some(relation) { return (:relation(relation), size) }
 
-  match tokens.symbol(first) {
+  match scanning.symbol(first) {
     some(:open(bracket)) => (:open(bracket), size)
     some(:close(bracket)) => (:close(bracket), size)
     else => (none, size)

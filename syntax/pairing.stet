@@ -3,7 +3,7 @@
 import ./bar_depths { Depths, Run, most_bars }
 import ./conventions { Referee }
 import ./refusal { Refusal, Span }
-import ./tokens as scanning { Kind, Token }
+import ./tokens { Kind, Token }
 
 // The bars that are directly inside one pair of brackets, which can only pair with each other.
 type Group { opening: Size?, runs: List<PlacedRun> = [] }

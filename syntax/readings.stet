@@ -7,7 +7,8 @@ import ./names as naming { Names }
 import ./pairing
 import ./refusal as refusing { Refusal, Span }
 import ./rules
-import ./tokens as scanning { Token, scan }
+import ./scanning { scan }
+import ./tokens { Token }
 
 // A formula, and all that the caller has said about how to read it.
 pub data Input { formula: Str, names: read Names, conventions: Conventions }

@@ -2,7 +2,7 @@
 
 import ./expr { Expr, Operator }
 import ./names as naming { Names, char_at }
-import ./tokens as scanning { Kind, Token }
+import ./tokens { Kind, Token }
 
 // The tree comes from the formula, by way of tokens that keep the rules below.
 pub spec fn is_reading_of(tree: Expr, formula: Str, names: Names) -> Bool {

@@ -1,4 +1,5 @@
 import ./conventions { Conventions }
+import ./names { Function }
 
 fn scanned(formula: Str) -> List<Token> {
   var referee = Referee(Conventions {})
