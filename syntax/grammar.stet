@@ -214,8 +214,9 @@ fn Parser.factor(edit self) -> Expr {
   @raise(base)
 }
 
-// Applies the power of ten that comes next, if there is one, as in 2e-3.
-fn Parser.scale(edit self, take number: Expr) -> Expr {
+// Applies the power of ten that comes next, if there is one, as in 2e-3. This and `raise` are
+// inline, since every factor passes through them and they seldom have anything to do.
+inline fn Parser.scale(edit self, take number: Expr) -> Expr {
   claim if succeeds { @has_extended(number, result, old @at) }
   claim if succeeds { @kept_numbers_apart(old @at) }
 
@@ -224,7 +225,7 @@ fn Parser.scale(edit self, take number: Expr) -> Expr {
 }
 
 // Applies the exponent that comes next, if there is one.
-fn Parser.raise(edit self, take base: Expr) -> Expr {
+inline fn Parser.raise(edit self, take base: Expr) -> Expr {
   proved require @at > 0
 
   claim if succeeds { @has_extended(base, result, old @at) }
@@ -248,11 +249,7 @@ fn Parser.has_trailing_number(self) -> Bool {
 fn Parser.signed_atom(edit self) -> Expr {
   claim if succeeds { @has_read(result, old @at) }
 
-  sign = @eat_sign()
-
-  // In sin^|n|x, the bars were paired without knowing that an argument has to follow them.
-  if @next() is :open_bar { fail Refusal { problem: :misplaced_symbol, span: @span() } }
-  if sign == :subtract { :negate(@atom()) } else { @atom() }
+  if @eat_sign() == :subtract { :negate(@atom()) } else { @atom() }
 }
 
 // Brackets say where an exponent ends, as in x^(n-1)y, and so does a function, as in x^2 sin x.
@@ -331,37 +328,72 @@ fn Parser.enclosed_list(edit self, closing: Kind) -> List<Expr> {
   trees
 }
 
-fn Parser.call(edit self, function: Function) -> Expr {
+// The power on the name is part of the call, so sin²(x)^0.5 is the root of a square.
+fn Parser.call(edit self, take function: Function) -> Expr {
   proved require @next() == :function(function)
 
   claim if succeeds { @has_read(result, old @at) }
 
-  name_span = @span()
+  head = @head(function)
+  Arguments { trees, can_raise_call } = @arguments()
+  tree = head.apply(trees)
+  if can_raise_call { @raise(tree) } else { tree }
+}
+
+// All of a call that comes before its arguments. `function_span` is the text that stands for the
+// function, which is just the name in sin^2, but all of sin^-1, whose function is the inverse.
+type Head { function: Function, function_span: Span, power: Expr? = none }
+
+spec fn Head.marks(self) -> [Mark] {
+  [Mark.function(@function.name)] + if @power is some(power) { tree_marks(power) } else { [] }
+}
+
+spec fn Head.count(self, fraction: Fraction) -> Int {
+  if @power is some(power) { fraction.count_in(power) } else { 0 }
+}
+
+fn Head.apply(take self, take arguments: List<Expr>) -> Expr {
+  Head { function, function_span, power } = take self
+  if not function.arity.allows(arguments.size) {
+    fail Refusal {
+      problem: :wrong_argument_count(function.name, function.arity),
+      span: function_span,
+    }
+  }
+
+  call = Expr.call(function.name, arguments)
+  exponent = power else return call
+  :binary(:power, call, exponent)
+}
+
+fn Parser.head(edit self, take function: Function) -> Head {
+  proved require @next() == :function(function)
+
+  claim if succeeds { @at > old @at and not joins_numbers(@tokens, @at) }
+  claim if succeeds { result.power is none or rules.raises_function(@tokens) }
+  claim if succeeds { @has_added([], result.marks(), old @at) }
+  claim if succeeds {
+    every fraction: Fraction { result.count(fraction) >= @count_since(fraction, old @at) }
+  }
+
+  var head = Head { function, function_span: @span() }
   @at += 1
-  if not @eat(:operator(:power)) { return @applied(function, name_span) }
+  if @eat(:operator(:power)) {
+    power = @power_on_name()
+    if power is :negate(:number("1")) { head = @inverted(head) } else { head.power = power }
+  }
 
-  power = @name_power()
+  // The sign may follow an argument that was left out, as in sin + x, or be meant for the power, as
+  // in sin^n-1 x. An inverse has no power, so sin^-1 -x is read as sin -x is.
+  if @next() is :operator(:add) or (@next() is :operator(:subtract) and head.power is not none) {
+    fail Refusal { problem: :sign_starts_argument, span: @span() }
+  }
 
-  // The power moves behind the argument, so from here on marks are only counted.
-  prove rules.raises_function(@tokens)
-    and rules.typed_marks(@tokens, old @at, old @at + 2) == [Mark.function(function.name)]
-  if power is not :negate(:number("1")) { return @applied(function, name_span, power) }
-
-  // Few people mean 1/sin x by sin^-1 x, so that's no fallback for a missing inverse.
-  prove @has_added([], [], old @at)
-  span = name_span.through(@tokens[@at - 1].span)
-  inverse = function.inverse else fail Refusal { problem: :no_inverse(function.name), span }
-  spec start = @at
-  tree = @applied(@names.function(inverse) else panic("Names.new checks each inverse"), span)
-  prove @has_added([], tree_marks(tree), start)
-  prove rules.typed_marks(@tokens, old @at, @at)
-    == rules.typed_marks(@tokens, old @at, start) + rules.typed_marks(@tokens, start, @at)
-  prove @has_added([], tree_marks(tree), old @at)
-  tree
+  head
 }
 
 // The power in sin^2x is one value, since what follows it is the argument.
-fn Parser.name_power(edit self) -> Expr {
+fn Parser.power_on_name(edit self) -> Expr {
   proved require @tokens.get(@at - 2)?.kind is some(:function(_))
     and @tokens[@at - 1].kind is :operator(:power)
 
@@ -373,6 +405,12 @@ fn Parser.name_power(edit self) -> Expr {
   claim if succeeds and rules.is_before_stray_sign(@tokens, old @at - 2) {
     @next() is :operator(:add)
       or (@next() is :operator(:subtract) and result is not :negate(:number("1")))
+  }
+
+  // In sin^|n|x, the bars were paired without knowing that an argument has to follow them.
+  past_sign = if @next() is :operator(:add | :subtract) { @at + 1 } else { @at }
+  if @tokens[past_sign].kind is :open_bar {
+    fail Refusal { problem: :misplaced_symbol, span: @tokens[past_sign].span }
   }
 
   power = @signed_atom()
@@ -387,45 +425,36 @@ fn Parser.name_power(edit self) -> Expr {
   power
 }
 
-// The power on the name is part of the call, so sin²(x)^0.5 is the root of a square.
-fn Parser.applied(
-  edit self,
-  function: Function,
-  name_span: Span,
-  take name_power: Expr? = none,
-) -> Expr {
-  proved require name_power is none or rules.raises_function(@tokens)
+// What a head stands for, now that a power of -1 has been read after it. Few people mean 1/sin x by
+// sin^-1 x, so that's no fallback for a missing inverse.
+fn Parser.inverted(self, head: Head) -> Head {
+  proved require @at > 0
 
-  spec power_marks = if (old name_power) is some(power) { tree_marks(power) } else { [] }
+  span = head.function_span.through(@tokens[@at - 1].span)
+  name = head.function.inverse else fail Refusal { problem: :no_inverse(head.function.name), span }
+  function = @names.function(name) else panic("Names.new checks each inverse")
+  Head { function, function_span: span }
+}
 
+// A power that comes next can only be the call's if the arguments end at their closing bracket.
+type Arguments { trees: List<Expr>, can_raise_call: Bool = false }
+
+fn Parser.arguments(edit self) -> Arguments {
   claim if succeeds {
-    @has_added([Mark.function(function.name)] + power_marks, tree_marks(result), old @at)
+    @has_added([], result.trees.flat_map(tree => tree_marks(tree)), old @at)
   }
 
-  claim if succeeds {
-    every fraction: Fraction {
-      in_power = if (old name_power) is some(power) { fraction.count_in(power) } else { 0 }
-      fraction.count_in(result) >= in_power + @count_since(fraction, old @at)
-    }
-  }
+  claim if succeeds { @has_kept_fractions(result.trees, old @at) }
 
-  // The sign may follow an argument that was left out, as in sin + x, or be meant for the power, as
-  // in sin^n-1 x. An inverse has no power by now, so sin^-1 -x is read as sin -x is.
-  if @next() is :operator(:add) or (@next() is :operator(:subtract) and name_power is not none) {
-    fail Refusal { problem: :sign_starts_argument, span: @span() }
-  }
+  :open(bracket) = @next() else return Arguments { trees: [@bare_argument()] }
 
-  :open(bracket) =
-    @next() else return with_power(apply(function, [@bare_argument()], name_span), name_power)
-
-  var arguments = @enclosed_list(:close(bracket))
-  if arguments.size == 1 and @next() is :operator(:power) and @ask(:call_power) {
+  var trees = @enclosed_list(:close(bracket))
+  if trees.size == 1 and @next() is :operator(:power) and @ask(:call_power) {
     // A pattern would copy the argument, and do so again at each level of sin(sin(x)^2)^2.
-    only = arguments.remove(0)
-    return with_power(apply(function, [@raise(only)], name_span), name_power)
+    return Arguments { trees: [@raise(trees.remove(0))] }
   }
 
-  @raise(with_power(apply(function, arguments, name_span), name_power))
+  Arguments { trees, can_raise_call: true }
 }
 
 fn Parser.bare_argument(edit self) -> Expr {
@@ -457,17 +486,4 @@ fn Parser.argument_question(self) -> Question {
   } else {
     :argument
   }
-}
-
-fn apply(function: Function, take arguments: List<Expr>, span: Span) -> Expr {
-  if not function.arity.allows(arguments.size) {
-    fail Refusal { problem: :wrong_argument_count(function.name, function.arity), span }
-  }
-
-  :call(function.name, arguments)
-}
-
-fn with_power(take call: Expr, take power: Expr?) -> Expr {
-  exponent = power else return call
-  :binary(:power, call, exponent)
 }
