@@ -90,6 +90,24 @@ fn ambiguity_limit(text: Str, max_ambiguities: Size) -> Size {
   Size(min(allowance / text.size, i128(max_ambiguities)))
 }
 
+// Refuses a text at the first ambiguity that's one too many. Otherwise, this returns the budget for
+// finding their other readings.
+fn admit_ambiguities<Found>(
+  text: Str,
+  found: [Found],
+  span_of: fn(Found) -> Span,
+  max_ambiguities: Size,
+) -> Budget {
+  limit = ambiguity_limit(text, max_ambiguities)
+  if found.get(limit) is some(excess) {
+    fail Refusal { problem: :too_ambiguous(limit), span: span_of(excess) }
+  }
+
+  // A long text's limit is lower to save memory. Further parses keep no more trees, so it may have
+  // as many of those as a short one.
+  Budget { max_parses: max_ambiguities }
+}
+
 // Each ambiguity costs another parse and another copy of the formula. `max_ambiguities` keeps that
 // from growing with the square of a hostile formula's size, and one of over 30,000 bytes may have
 // fewer. It also limits the further parses that are tried when one word's other reading needs other
@@ -138,12 +156,8 @@ pub fn parse(
 
   input = Input { formula, names, conventions }
   Parsed { tree, asked } = input.parse(:nothing)
-  limit = ambiguity_limit(formula, max_ambiguities)
-  if asked.get(limit) is some(excess) {
-    fail Refusal { problem: :too_ambiguous(limit), span: excess.span }
-  }
-
-  var warnings = List<Warning>(), budget = Budget { limit: max_ambiguities }
+  var budget = admit_ambiguities(formula, asked, ambiguity => ambiguity.span, max_ambiguities)
+  var warnings = List<Warning>()
   for index, ambiguity in asked {
     invariant every at in 0..index {
       if input.parse(asked[at].alone(at)) returns other {
@@ -228,12 +242,8 @@ pub fn parse_statement(
 
   input = Input { formula: text, names, conventions }
   first = sides.parse(input)
-  limit = ambiguity_limit(text, max_ambiguities)
-  if first.doubts.get(limit) is some(excess) {
-    fail Refusal { problem: :too_ambiguous(limit), span: excess.span }
-  }
-
-  var warnings = List<StatementWarning>(), budget = Budget { limit: max_ambiguities }
+  var budget = admit_ambiguities(text, first.doubts, doubt => doubt.span, max_ambiguities)
+  var warnings = List<StatementWarning>()
   for index, doubt in first.doubts {
     invariant every done in first.doubts[..index] {
       if done.side is some(at)

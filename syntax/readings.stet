@@ -45,9 +45,9 @@ pub fn Input.parse(self, overruled: Overruled) -> Parsed fails Refusal {
   Parsed { tree, asked: referee.asked }
 }
 
-// Counts the combinations of answers that are tried, which a hostile formula could make
-// exponential.
-pub data Budget { limit: Size, spent: Size = 0 } where spent <= limit
+// Counts the further parses that try several words' other answers together, which a hostile formula
+// could make exponential.
+pub data Budget { max_parses: Size, spent: Size = 0 } where spent <= max_parses
 
 // The tree that the other answer gives to this question, which is at `index` in `asked`.
 pub fn Input.reread(self, ambiguity: Ambiguity, index: Size, edit budget: Budget) -> Expr?
@@ -72,7 +72,7 @@ fn Input.reread_word(self, ambiguity: Ambiguity, edit budget: Budget) -> Expr? f
 
   var tries: List<List<Ambiguity>> = [[ambiguity]], next = 0
   while next < tries.size {
-    decreases tries.size - next + budget.limit - budget.spent
+    decreases tries.size - next + budget.max_parses - budget.spent
     invariant next == 0 or not (@parse(:all_of([ambiguity])) returns _)
 
     changed = tries[next]
@@ -84,8 +84,8 @@ fn Input.reread_word(self, ambiguity: Ambiguity, edit budget: Budget) -> Expr? f
       for suspect in @suspects(changed, refusal) {
         wider = (changed + [suspect]).sorted_by(other => (other.span.start, other.span.end))
         if tries.has(wider) { continue }
-        if budget.spent == budget.limit {
-          fail Refusal { problem: :too_ambiguous(budget.limit), span: ambiguity.span }
+        if budget.spent == budget.max_parses {
+          fail Refusal { problem: :too_ambiguous(budget.max_parses), span: ambiguity.span }
         }
 
         budget.spent += 1

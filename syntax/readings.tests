@@ -50,7 +50,7 @@ fn Input.check_search(self) {
       continue
     }
 
-    var budget = Budget { limit: 1000 }
+    var budget = Budget { max_parses: 1000 }
     found = @reread_word(ambiguity, edit budget)
     rivals = sound.filter(changed => changed.has(ambiguity))
     expect (@formula, found is none) == (@formula, rivals.is_empty())
