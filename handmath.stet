@@ -215,9 +215,9 @@ pub fn parse_statement(
   // other way.
   claim if succeeds and sides.parse(given) returns first {
     every doubt in first.doubts {
-      if doubt.side is some(at)
+      if doubt.subject is :side(at)
           and given.part(first.segments[at].span)
-            .parse(doubt.ambiguity.alone(doubt.index)) returns other {
+            .parse(doubt.alone(first.segments[at].span)) returns other {
         sides.with_side(first.segments, conventions, at, other.tree) returns whole
           and shows(result.warnings, doubt, whole)
       }
@@ -226,7 +226,7 @@ pub fn parse_statement(
 
   claim if succeeds and sides.parse(given) returns first {
     every doubt in first.doubts {
-      if doubt.side is none {
+      if doubt.subject is :joiners {
         sides.regroup(first.segments, conventions, :position(doubt.index)) returns whole
           and shows(result.warnings, doubt, whole)
       }
@@ -242,13 +242,13 @@ pub fn parse_statement(
 
   input = Input { formula: text, names, conventions }
   first = sides.parse(input)
-  var budget = admit_ambiguities(text, first.doubts, doubt => doubt.span, max_ambiguities)
+  var budget = admit_ambiguities(text, first.doubts, doubt => doubt.ambiguity.span, max_ambiguities)
   var warnings = List<StatementWarning>()
   for index, doubt in first.doubts {
     invariant every done in first.doubts[..index] {
-      if done.side is some(at)
+      if done.subject is :side(at)
           and input.part(first.segments[at].span)
-            .parse(done.ambiguity.alone(done.index)) returns other {
+            .parse(done.alone(first.segments[at].span)) returns other {
         sides.with_side(first.segments, conventions, at, other.tree) returns whole
           and shows(warnings, done, whole)
       }
@@ -257,7 +257,7 @@ pub fn parse_statement(
     other_tree = sides.reread(input, first.segments, doubt, edit budget) else continue
     warnings.push(StatementWarning {
       question: doubt.ambiguity.question,
-      span: doubt.span,
+      span: doubt.ambiguity.span,
       other_echo: other_tree.echo(),
       other_tree,
     })
@@ -286,7 +286,7 @@ spec fn StatementWarning.is_sound(self, input: Input) -> Bool {
 }
 
 spec fn StatementWarning.is_about(self, doubt: Doubt) -> Bool {
-  @question == doubt.ambiguity.question and @span == doubt.span
+  @question == doubt.ambiguity.question and @span == doubt.ambiguity.span
 }
 
 spec fn shows(warnings: [StatementWarning], doubt: Doubt, other_tree: Statement) -> Bool {

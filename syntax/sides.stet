@@ -16,10 +16,35 @@ import ./statement_rules {
 
 pub data ParsedStatement { segments: List<Segment>, tree: Statement, doubts: List<Doubt> }
 
-// A question that was at `index` among those asked of the side at `side` in the segments, or else
-// of the joiners. Its own span counts from the start of that side, and `span` from the start of the
-// text.
-pub data Doubt { ambiguity: Ambiguity, index: Size, side: Size?, span: Span }
+// A question about a statement, which was at `index` among those asked about its subject. Its span
+// counts from the start of the whole text.
+pub data Doubt { subject: Subject, index: Size, ambiguity: Ambiguity }
+
+// A side is given by its position in the segments.
+pub type Subject = side(Size) | joiners
+
+// The question as it was asked of the side at `place`, which was parsed alone.
+pub fn Doubt.as_asked(self, place: Span) -> Ambiguity {
+  proved require not @is_before(place)
+
+  claim result.question == @ambiguity.question
+  claim place.start + result.span.start == @ambiguity.span.start
+  claim place.start + result.span.end == @ambiguity.span.end
+
+  Span { start, end } = @ambiguity.span
+  Ambiguity { ..@ambiguity, span: Span { start: start - place.start, end: end - place.start } }
+}
+
+// Overrules just this question, when the side at `place` is parsed alone.
+pub spec fn Doubt.alone(self, place: Span) -> Overruled {
+  require not @is_before(place)
+
+  @as_asked(place).alone(@index)
+}
+
+pub spec fn Doubt.is_before(self, place: Span) -> Bool {
+  min(@ambiguity.span.start, @ambiguity.span.end) < place.start
+}
 
 pub fn parse(input: Input) -> ParsedStatement fails Refusal {
   claim if succeeds {
@@ -67,7 +92,7 @@ pub fn parse(input: Input) -> ParsedStatement fails Refusal {
     }
 
     segments[at].kind = :side(tree)
-    doubts.append(as_doubts(asked, at, place.start))
+    doubts.append(as_doubts(asked, :side(at), place.start))
   }
 
   // This comes after the sides are read, so that an undeclared "floor" is called an unknown name,
@@ -76,34 +101,35 @@ pub fn parse(input: Input) -> ParsedStatement fails Refusal {
 
   var referee = Referee(input.conventions)
   tree = clauses.group(segments, edit referee)
-  doubts.append(as_doubts(referee.asked, none, 0))
+  doubts.append(as_doubts(referee.asked, :joiners, 0))
   ParsedStatement { segments, tree, doubts }
 }
 
-fn as_doubts(asked: [Ambiguity], side: Size?, offset: Size) -> List<Doubt> {
+fn as_doubts(asked: [Ambiguity], subject: Subject, offset: Size) -> List<Doubt> {
   List.filled_by(asked.size, index => Doubt {
-    ambiguity: asked[index],
+    subject,
     index,
-    side,
-    span: asked[index].span.shifted(offset),
+    ambiguity: Ambiguity { ..asked[index], span: asked[index].span.shifted(offset) },
   })
 }
 
 pub spec fn has_doubts(doubts: [Doubt], side: Int, place: Span, asked: [Ambiguity]) -> Bool {
   every index, ambiguity in asked {
     any doubt in doubts {
-      doubt.ambiguity == ambiguity
+      doubt.ambiguity.question == ambiguity.question
         and doubt.index == index
-        and doubt.side is some(at)
+        and doubt.subject is :side(at)
         and at == side
-        and doubt.span.start == place.start + ambiguity.span.start
-        and doubt.span.end == place.start + ambiguity.span.end
+        and doubt.ambiguity.span.start == place.start + ambiguity.span.start
+        and doubt.ambiguity.span.end == place.start + ambiguity.span.end
     }
   }
 }
 
 pub spec fn Doubt.is_among(self, segments: [Segment]) -> Bool {
-  if @side is some(at) { segments.get(at)?.kind is some(:side(_)) }
+  if @subject is :side(at) {
+    segments.get(at) is some(segment) and segment.kind is :side(_) and not @is_before(segment.span)
+  }
 }
 
 // The whole statement, with just this doubt settled the other way. This is none if that leaves its
@@ -114,19 +140,19 @@ pub fn reread(input: Input, segments: [Segment], doubt: Doubt, edit budget: Budg
 
   claim if succeeds and result is some(tree) { is_reading_of(tree, input) }
   claim if succeeds and result is none { doubt.ambiguity.is_about_word() }
-  claim if succeeds and doubt.side is none {
+  claim if succeeds and doubt.subject is :joiners {
     regroup(segments, input.conventions, :position(doubt.index)) returns whole and result == whole
   }
 
   claim if succeeds
-      and doubt.side is some(at)
-      and input.part(segments[at].span).parse(doubt.ambiguity.alone(doubt.index)) returns other {
+      and doubt.subject is :side(at)
+      and input.part(segments[at].span).parse(doubt.alone(segments[at].span)) returns other {
     with_side(segments, input.conventions, at, other.tree) returns whole and result == whole
   }
 
-  at = doubt.side else return regroup(segments, input.conventions, :position(doubt.index))
-  side = input.part(segments[at].span)
-  other = side.reread(doubt.ambiguity, doubt.index, edit budget) catch refusal {
+  :side(at) = doubt.subject else return regroup(segments, input.conventions, :position(doubt.index))
+  place = segments[at].span
+  other = input.part(place).reread(doubt.as_asked(place), doubt.index, edit budget) catch refusal {
     fail placed(refusal, segments, at)
   }
 
