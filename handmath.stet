@@ -10,7 +10,7 @@ import ./syntax/expr
 import ./syntax/names as naming
 import ./syntax/readings { Budget, Input, Parsed }
 import ./syntax/refusal
-import ./syntax/sides { Doubt }
+import ./syntax/sides
 import ./syntax/statement
 import ./syntax/statement_rules { hides_no_joiner, is_reading_of }
 
@@ -142,7 +142,7 @@ pub fn parse(
       and result.tree == first.tree
       and every index, ambiguity in first.asked {
         if given.parse(ambiguity.alone(index)) returns other {
-          warns_of(result.warnings, ambiguity, other.tree)
+          result.warnings.any(warning => warning.shows(ambiguity, other.tree))
         }
       }
   }
@@ -161,7 +161,7 @@ pub fn parse(
   for index, ambiguity in asked {
     invariant every at in 0..index {
       if input.parse(asked[at].alone(at)) returns other {
-        warns_of(warnings, asked[at], other.tree)
+        warnings.any(warning => warning.shows(asked[at], other.tree))
       }
     }
 
@@ -219,7 +219,7 @@ pub fn parse_statement(
           and given.part(first.segments[at].span)
             .parse(doubt.alone(first.segments[at].span)) returns other {
         sides.with_side(first.segments, conventions, at, other.tree) returns whole
-          and shows(result.warnings, doubt, whole)
+          and result.warnings.any(warning => warning.shows(doubt.ambiguity, whole))
       }
     }
   }
@@ -228,7 +228,7 @@ pub fn parse_statement(
     every doubt in first.doubts {
       if doubt.subject is :joiners {
         sides.regroup(first.segments, conventions, :position(doubt.index)) returns whole
-          and shows(result.warnings, doubt, whole)
+          and result.warnings.any(warning => warning.shows(doubt.ambiguity, whole))
       }
     }
   }
@@ -236,7 +236,8 @@ pub fn parse_statement(
   // Only a doubt about a word can go without one.
   claim if succeeds and sides.parse(given) returns first {
     every doubt in first.doubts {
-      doubt.ambiguity.is_about_word() or result.warnings.any(warning => warning.is_about(doubt))
+      doubt.ambiguity.is_about_word()
+        or result.warnings.any(warning => warning.is_about(doubt.ambiguity))
     }
   }
 
@@ -250,7 +251,7 @@ pub fn parse_statement(
           and input.part(first.segments[at].span)
             .parse(done.alone(first.segments[at].span)) returns other {
         sides.with_side(first.segments, conventions, at, other.tree) returns whole
-          and shows(warnings, done, whole)
+          and warnings.any(warning => warning.shows(done.ambiguity, whole))
       }
     }
 
@@ -275,20 +276,18 @@ spec fn Warning.is_about(self, ambiguity: Ambiguity) -> Bool {
   @question == ambiguity.question and @span == ambiguity.span
 }
 
-spec fn warns_of(warnings: [Warning], ambiguity: Ambiguity, other_tree: Expr) -> Bool {
-  any warning in warnings {
-    warning.is_about(ambiguity) and warning.other_tree == other_tree
-  }
+spec fn Warning.shows(self, ambiguity: Ambiguity, tree: Expr) -> Bool {
+  @is_about(ambiguity) and @other_tree == tree
 }
 
 spec fn StatementWarning.is_sound(self, input: Input) -> Bool {
   is_reading_of(@other_tree, input) and @other_echo == @other_tree.echo()
 }
 
-spec fn StatementWarning.is_about(self, doubt: Doubt) -> Bool {
-  @question == doubt.ambiguity.question and @span == doubt.ambiguity.span
+spec fn StatementWarning.is_about(self, ambiguity: Ambiguity) -> Bool {
+  @question == ambiguity.question and @span == ambiguity.span
 }
 
-spec fn shows(warnings: [StatementWarning], doubt: Doubt, other_tree: Statement) -> Bool {
-  any warning in warnings { warning.is_about(doubt) and warning.other_tree == other_tree }
+spec fn StatementWarning.shows(self, ambiguity: Ambiguity, tree: Statement) -> Bool {
+  @is_about(ambiguity) and @other_tree == tree
 }
