@@ -6,7 +6,7 @@ import ./choices { Choice, convention_count, conventions, is_set }
 import ./drawing { pick, random_formula }
 import ./helpers { letter_names, school_names, without_grouping }
 
-// A text, and how the ticket says it's read. It's built up from what `parse` makes of each side.
+// A text, and how README.md says it's read. It's built up from what `parse` makes of each side.
 data Model { text: Text, echo: Text, others: List<Other> }
 data Other { question: Question, span: Span, echo: Text }
 
