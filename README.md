@@ -1,9 +1,11 @@
 # handmath
 
-A Stet package that parses formulas as people type them, such as `2xy + sin 3x` and `|a|b|c|`, and statements such as `y=mx+b` and `x < -2 or x > 8`. You list the names and choose the conventions. You get an expression tree, a fully parenthesized echo, and a warning that shows the other reading wherever a convention settled a grouping.
+handmath is a Stet package for programs that receive math typed as it's written on paper, such as graphing tools and quizzes. It reads formulas such as `2xy + sin 3x` and `|a|b|c|`, and statements such as `y=mx+b` and `x < -2 or x > 8`.
 
-## Using it
-Add this folder to your project with `stet add PATH local/handmath`.
+You declare the variables, constants and functions, and choose conventions for the places where readers disagree, as they do about `1/2x`. Such a place is called an *ambiguity*. You get back a tree, an *echo* that writes the tree out with all its parentheses, and warnings that show the other reading of each ambiguity. If a text can't be read, you get a *refusal* that says what's wrong and where.
+
+## Reading a formula
+Add this folder to your project with `stet add PATH local/handmath`, and call `parse`.
 
 ```stet
 import local/handmath { Conventions, Function, Names }
@@ -16,57 +18,55 @@ fn main() {
   for warning in reading.warnings { Console.print("{warning}") }
 }
 ```
+That program prints the echo and one warning.
 ```
 (((1 / 2) * x) + sin(y))
 readers differ on where the divisor ends, so this could be ((1 / (2 * x)) + sin(y))
 ```
 
-demo/main.stet also underlines warnings, handles refusals and evaluates the tree, for formulas and statements. Build it with `stet build demo/main.stet -o tmp/demo`, and try `tmp/demo '6÷2(1+2)' 'x>0 and x<1 or y=2'`. It compares floats exactly, so it calls `0.1+0.2=0.3` false. If you mark answers, allow a tolerance.
+- `Names` holds the names that you declare. A name starts with a letter or one of `√ ∛ ∞ °`, and may go on with more of those, digits, subscripts, underscores and primes. A bad or repeated name fails with a `NameError`.
+- A `Function` takes one argument unless you say otherwise, as in `Function("max", :at_least(2))`. To allow `sin^-1 x`, declare `Function("sin", inverse: "arcsin")` and `Function("arcsin")`.
+- `parse` returns a `Reading`, which has the `tree`, the `echo` and the `warnings`.
+- The tree is an `Expr`, whose cases are `number`, `variable`, `constant`, `negate`, `absolute`, `binary` and `call`. A number keeps its digits as text.
+- A `Warning` has the `question` that a convention settled, and the `span` where the two readings part. Its `other_tree` and `other_echo` are the whole formula, read the other way. A span is a range of the text's bytes, from `start` up to `end`.
+- `parse` fails with a `Refusal`, which has a `problem` and its `span`. It prints as a message for whoever typed the text.
 
-| Type | What it is |
-|-|-|
-| `Names` | The declared names. A name starts with a letter or one of `√ ∛ ∞ °`, and may go on with digits, subscripts, underscores and primes. A bad or repeated name fails with a `NameError`. |
-| `Function` | `Function("ln")`, `Function("max", :at_least(2))`, or `Function("sin", inverse: "arcsin")`, which allows `sin^-1 x`. |
-| `Reading` | What `parse` returns: `tree`, `echo` and `warnings`. |
-| `Expr` | The tree: `number`, `variable`, `constant`, `negate`, `absolute`, `binary` or `call`. A number keeps its digits as text. |
-| `Warning` | Its `question`, the `span` where the readings part, and the whole formula read the other way, as `other_tree` and `other_echo`. |
-| `Refusal` | What `parse` and `parse_statement` fail with: a `problem` and its `span`. It prints as a message for whoever typed the formula. |
-
-Formulas may use `+ - * / ^ **`, `− × · ÷`, `() [] {}`, bars, superscripts as in `x²`, the fraction characters `½ ⅓ ⅔ ¼ ¾ ⅕ ⅖ ⅗ ⅘ ⅙ ⅚ ⅐ ⅛ ⅜ ⅝ ⅞ ⅑ ⅒`, and powers of functions as in `sin^2 x`. A span counts bytes. Two numbers side by side, as in `2 1/2`, are refused.
-
-A fraction character is one value, with the tree and the echo of that fraction in brackets. So `½x` is `((1 / 2) * x)` under every convention. It counts as a number, so `2½` and `½2` are refused, and `x½` has the warning that `x2` has. For a mixed number, type `(2+½)`. The characters `⅟`, `↉` and `⁄` can't be used.
-
-A name never cuts a number. So if you declare `log2`, its argument is typed `log2 8` or `log2(8)`. With `log` declared too, `log28` is the log of 28, with no warning.
-
-## Statements
-`parse` refuses `y=2x`. To accept equations and inequalities too, call `parse_statement`, which takes the same arguments.
+## Reading a statement
+A statement is an equation or an inequality, or several of them joined together. Its *sides* are formulas, with *relations* such as `=` and `<` between them, and its *joiners* are the words `and` and `or`. `parse` refuses a relation and takes a joiner for letters, so call `parse_statement`, which has the same parameters.
 
 ```stet
-reading = handmath.parse_statement("-1 ≤ x<4 or y=2x", names)
-Console.print(reading.echo)  // (((-1) <= x < 4) or (y = (2 * x)))
+import local/handmath { Names }
+
+fn main() {
+  names = Names(variables: ["x", "y"])
+  for text in ["-1 ≤ x<4 or y=1/2x", "x == 2"] {
+    reading = handmath.parse_statement(text, names) catch refusal {
+      Console.print("bytes {refusal.span.start} to {refusal.span.end}: {refusal}")
+      continue
+    }
+
+    Console.print(reading.echo)
+    for warning in reading.warnings { Console.print("{warning}") }
+  }
+}
+```
+That program reads the first text with one warning, and refuses the second.
+```
+(((-1) <= x < 4) or (y = (1 / (2 * x))))
+readers differ on where the divisor ends, so this could be (((-1) <= x < 4) or (y = ((1 / 2) * x)))
+bytes 2 to 4: two signs can't be in a row, so type just one of =, <, >, <=, >= and !=
 ```
 
-| Type | What it is |
-|-|-|
-| `StatementReading`, `StatementWarning` | Like `Reading` and `Warning`, but each tree and echo is of the whole statement. Spans count from the start of the whole text. |
-| `Statement` | The tree: `formula(Expr)` for a lone formula, `chain(Expr, List<Link>)` for a first side and all that follows it, or `joined(Joiner, Statement, Statement)`. |
-| `Link` | A `relation`, and the `side` after it. |
-| `Relation` | `equal` for `=`, `less` for `<`, `greater` for `>`, `at_most` for `<=` or `≤`, `at_least` for `>=` or `≥`, and `not_equal` for `!=` or `≠`. |
-| `Joiner` | `both` for `and`, and `either` for `or`. |
+- `StatementReading` and `StatementWarning` are like `Reading` and `Warning`, but each tree and echo is of the whole statement. Spans count from the start of the whole text.
+- The tree is a `Statement`. A chain such as `-1 ≤ x<4` is `chain(Expr, List<Link>)`, which holds its first side and all that follows. Two joined statements are `joined(Joiner, Statement, Statement)`. A text with no relation or joiner gets the reading or the problem that `parse` gives it, and its tree is `formula(Expr)`.
+- A `Link` has a `relation`, and the `side` after it.
+- A `Relation` is `equal` for `=`, `less` for `<`, `greater` for `>`, `at_most` for `<=` or `≤`, `at_least` for `>=` or `≥`, or `not_equal` for `!=` or `≠`.
+- A `Joiner` is `both` for `and`, or `either` for `or`.
 
-Each side is a formula, which is read just as it would be alone. Any kind of brackets may enclose a statement, but it's never a value, so `(x<1)+2` is refused.
-
-`and` and `or` join statements from the left. Each has to be a whole word in lower case, so `x<1or x>2` has a joiner and `xor` doesn't. A joiner beats a product of declared letters, but if you declare `and` or `or` itself, it's that name.
-
-| Refused | As | Type instead |
-|-|-|-|
-| `x == 2`, `x => 2` | `:adjacent_signs` | `x = 2`, `x >= 2` |
-| `1 < x > 3`, `a ≠ b ≠ 0` | `:bad_chain` | `1 < x and x > 3`, `a ≠ b and b ≠ 0` |
-| `x=2orx=3`, `x=90°or x=270°` | `:joiner_in_word` | `x=2 or x=3`, `x=90° or x=270°` |
-| `x = 2 or 3` | `:joined_formula` | `x = 2 or x = 3` |
+demo/main.stet is a longer example, which underlines warnings and refusals, and evaluates the tree. Build it with `stet build demo/main.stet -o tmp/demo`, and try `tmp/demo '6÷2(1+2)' 'x>0 and x<1 or y=2'`. It compares floats exactly, so it calls `0.1+0.2=0.3` false. If you mark answers, allow a tolerance.
 
 ## Conventions
-Each field of `Conventions` has a `Question` of the same name, so you can choose which warnings to show.
+Each field of `Conventions` settles one kind of ambiguity. A warning's `Question` has the same name as its field, so you can choose which warnings to show.
 
 | Field | Formula | The default | The other choice |
 |-|-|-|-|
@@ -82,19 +82,32 @@ Each field of `Conventions` has a `Question` of the same name, so you can choose
 | `e_notation` | `2e-3`, if `e` is declared | `:declared_name`, 2·e − 3 | `:power_of_ten`, 2·10^-3 |
 | `joiners` | `A and B or C`, in a statement | `:and_tighter`, (A and B) or C | `:or_tighter`, A and (B or C) |
 
-## Limits
-- An argument without brackets can't start with a plus sign, or with a minus sign after a power on the function's name. So `sin + x`, `sin^2 + cos^2 x` and `sin^n-1 x` are refused under every convention, as `:sign_starts_argument`. Type the missing argument, or brackets as in `sin^2(-x)` or `sin^(n-1) x`. A minus may follow an inverse, so `sin^-1 -0.5` is accepted, as `sin -x` is.
-- A typed power of several digits on a function's name can't touch an argument that has no brackets, since `cos^22x` may mean cos²2x. So that and `tan^-12x` are refused under every convention, as `:power_touches_argument`. Put a space after the power, as in `cos^2 2x` or `cos^22 x`, or brackets around the argument.
-- A tree may be 200 levels tall, so that it's safe to recurse over. Each term of a long sum adds a level, and a fraction character is two levels tall. In a statement, each side may be that tall, and so may the joiners and chains above them, where a chain is one level.
-- A formula may have 100 ambiguities, unless you pass `parse` another `max_ambiguities`. Each costs one more parse and one more tree.
-- A text of over 30,000 bytes may have fewer: its ambiguities times its bytes may be at most 3,000,000, so 100,000 bytes may have 30. With more, it's refused as `:too_ambiguous`, with the number that it may have. A `max_ambiguities` of over 100 raises the 3,000,000 in proportion.
-- One word's other reading may need other words to change too, as in `acosh^acosh2`. Finding those may take up to `max_ambiguities` more parses in all, and past that the formula is refused.
-- In a statement, those limits are for all the sides together, and a warning about joiners counts as an ambiguity.
-- Under the default limit, a formula or statement of up to 100 KB takes at most 500 MB, and the most that was measured is 400 MB. `2xy + sin 3x` takes about 3 µs, but 100 KB with all the warnings that it may have took up to 3 s. The slowest known text of 100 KB also uses up the further parses, and took 6 to 10 s. So limit the length of what strangers send. Those figures are for a native build with names of a few letters. `test/costs.py` measures the long texts on your machine.
-- A side between two signs can't have `and` or `or` inside a longer word, since a joiner may have been meant. So `x=2orx=3` and `0<tand<1` are refused under every convention, as `:joiner_in_word`. Put spaces around a joiner, or type `*` for a product, as in `0<2o*r<3`, and write `tan d` for a call. A declared name may hold those letters, as in `0<floorx<3`.
-- `x=2, y=3` is refused, since the comma could mean `and` or `or`. Type the one that you mean.
-- `f(x) = x^2` needs `f` declared as a function. If `f` is a variable, the left side is `f * x`.
+## What a person may type
+### Formulas
+A formula may use `+ - * / ^ **`, `− × · ÷`, `() [] {}`, bars for absolute values, superscripts as in `x²`, and a power on a function's name as in `sin^2 x`. A function's argument may be *bare*, which means that it has no brackets, as in `sin x`. A variable before a bracket is a factor, and never a call.
 
+The fraction characters `½ ⅓ ⅔ ¼ ¾ ⅕ ⅖ ⅗ ⅘ ⅙ ⅚ ⅐ ⅛ ⅜ ⅝ ⅞ ⅑ ⅒` may be used, but `⅟`, `↉` and `⁄` can't. Each is one value, with the tree and the echo of that fraction in brackets, so `½x` is `((1 / 2) * x)` under every convention. It counts as a number, so `x½` has the warning that `x2` has.
+
+A name never cuts a number. So if you declare `log2`, its argument is typed `log2 8` or `log2(8)`. With `log` declared too, `log28` is the log of 28, with no warning.
+
+These are refused under every convention, since the text doesn't say what was meant.
+- Two numbers can't stand side by side, so `2 1/2`, `2½` and `½2` are refused as `:adjacent_numbers`. For a mixed number, type `(2+½)`.
+- A bare argument can't start with a plus sign, or with a minus sign after a power on the function's name. So `sin + x`, `sin^2 + cos^2 x` and `sin^n-1 x` are refused as `:sign_starts_argument`. Type the missing argument, or brackets as in `sin^2(-x)` or `sin^(n-1) x`. A minus may follow an inverse, so `sin^-1 -0.5` is accepted, as `sin -x` is.
+- If the power on a function's name is typed after `^` or `**` and has several digits, it can't touch a bare argument, since `cos^22x` may mean cos²2x. So that and `tan^-12x` are refused as `:power_touches_argument`. Put a space after the power, as in `cos^2 2x` or `cos^22 x`, or brackets around the argument.
+
+### Statements
+Each side is read just as it would be alone. Any kind of brackets may enclose a statement, but it's never a value, so `(x<1)+2` is refused.
+
+`and` and `or` join statements from the left. Each has to be a whole word in lower case, so `x<1or x>2` has a joiner and `xor` doesn't. A joiner beats a product of declared letters, with no warning. But if you declare `and` or `or` itself, that one is a name, and only the other is a joiner.
+
+These are refused under every convention too.
+- Two relations can't be in a row, so `x == 2` and `x => 2` are refused as `:adjacent_signs`. Type `x = 2` or `x >= 2`.
+- A chain can't point both ways or have `≠` twice, so `1 < x > 3` and `a ≠ b ≠ 0` are refused as `:bad_chain`. Type `1 < x and x > 3`, or `a ≠ b and b ≠ 0`.
+- A joiner can't join a lone formula, so `x = 2 or 3` is refused as `:joined_formula`. Type `x = 2 or x = 3`.
+- A side between two relations can't have `and` or `or` inside a longer word, since a joiner may have been meant. So `x=2orx=3`, `x=90°or x=270°` and `0<tand<1` are refused as `:joiner_in_word`. Put spaces around a joiner, type `*` for a product as in `0<2o*r<3`, or type `tan d` for a call. A declared name may hold those letters, as in `0<floorx<3`.
+- A comma can't join statements, since it could mean `and` or `or`. So `x=2, y=3` is refused as `:misplaced_symbol`. Type the joiner that you mean.
+
+### Texts that may be misread
 These are accepted, but may not be read as they were meant.
 
 | Typed | Read as | Type instead |
@@ -104,35 +117,50 @@ These are accepted, but may not be read as they were meant.
 | `tan-1(x)` | tan(−1·x), with a warning that shows tan(−1)·x | `tan^-1(x)`, for the inverse |
 | `max(1,500)` | The larger of 1 and 500, since a comma only separates arguments | `1500` or `1.5`, for one number |
 
+Likewise, `f(x) = x^2` needs `f` to be declared as a function. If `f` is a variable, the left side is `f * x`, with no warning.
+
+## Limits, and what long texts cost
+**Height.** A tree may be 200 levels tall, so that it's safe to recurse over, and a taller one is refused as `:too_deep`. Each term of a long sum adds a level, and a fraction character is two levels tall. In a statement, each side may be that tall, and so may the joiners and chains above the sides, where a chain is one level.
+
+**Ambiguities.** Each ambiguity costs one more parse and one more tree, so a text may have only 100, unless you pass another `max_ambiguities`. A text of over 30,000 bytes may have fewer, since its ambiguities times its bytes may be at most 3,000,000. So 100,000 bytes may have 30. A `max_ambiguities` of over 100 raises the 3,000,000 in proportion. A text with too many is refused as `:too_ambiguous`, with the number that it may have.
+
+**Further parses.** Sometimes one word can only be read the other way if other words change with it. In `acosh^acosh2`, the first word can only be `a cosh` if the second is too. To write such a warning, the parser tries combinations of words, and each one that it tries is a *further parse* of the formula. A text of any length may take `max_ambiguities` further parses in all. If it needs more, it's refused as `:too_ambiguous`.
+
+In a statement, those last two limits are for all the sides together, and a warning about joiners counts as an ambiguity.
+
+**Time and memory.** `2xy + sin 3x` takes about 3 µs, but 100 KB with all the warnings that it may have took up to 3 s. The slowest known text of 100 KB also uses up its further parses, and took 6 to 10 s. So limit the length of what strangers send. With the default `max_ambiguities`, a text of up to 100 KB takes at most 500 MB, and the most that was measured is 400 MB. Those figures are for a native build with names of a few letters. `test/costs.py` measures the long texts on your machine.
+
 ## What's proved and what's tested
-The proofs say what an accepted reading can't get wrong. They don't say that a sound formula is accepted, or that it's grouped as you meant. Those are only tested. syntax/rules.stet and syntax/statement_rules.stet define the terms.
+What's proved holds for every input, and `stet prove` checks it. What's tested was tried on some inputs, by `stet test --scripts`.
+
+The proofs say what an accepted reading can't get wrong. They don't say that a sound formula is accepted, or that it's grouped as you meant. Those are only tested. syntax/rules.stet and syntax/statement_rules.stet define the terms that the proofs use.
 
 ### Proved of formulas
 These seven rules hold for the tree that `parse` returns, and for the other tree in each warning.
-- **A declared name is never read as several shorter pieces,** unless it would end inside a number, as `log10` would in `log100`.
+- **A declared name is never read as several shorter names or numbers,** unless it would end inside a number, as `log10` would in `log100`.
 - **Two numbers side by side are never accepted,** unless they're a function's power and its argument, as in `sin^2 3x`. A fraction character counts as a number.
 - **A fraction character is never pulled apart or rounded.** If the same fraction is also typed out, as in `½x + 1/2`, it's only proved that one of the two stays whole.
-- **A function's argument never starts with a sign that Limits rules out,** as in `sin + x` or `sin^n-1 x`. That's only tested after a power in brackets, as in `sin^(n)-x`.
-- **A typed power of several digits on a function's name never touches an argument that has no brackets,** so `cos^22x` is never accepted.
+- **A bare argument never starts with a plus sign, or with a minus sign after a power other than an inverse's,** so `sin + x` and `sin^n-1 x` are never accepted. That's only tested after a power in brackets, as in `sin^(n)-x`.
+- **A typed power of several digits on a function's name never touches a bare argument,** so `cos^22x` is never accepted.
 - **No number, name, minus sign, division sign or bar is dropped, added or moved,** except that the `e` of `2e-3` may become `10`. Plus signs, products, powers, commas and brackets are only tested, and so are the digits and the sign of a superscript.
   - Less is proved of a formula that has a power on a function's name anywhere, as in `sin^2 x` or `cos^-1 x`. Its variables, constants, division signs, bars and numbers other than `1` each appear as often as they were typed. Their order is only tested, and so are all its functions, minus signs and `1`s.
 - **No tree is over 200 levels tall.**
 
-These hold for `parse` as a whole.
+Two more rules are proved of how `parse` works.
 - **Whenever the parser consults a convention, you get a warning.** The exception is a word's split or the `e` of `2e-3`, if changing that alone leaves no formula. Finding other words to change with it is only tested.
-- **Bars that can be paired are never refused as unpaired,** given which of them have a value before or after, and which share a pair of brackets. Working that out, and the pairing itself, are only tested.
+- **The step that pairs bars never refuses bars that can be paired.** That step is told which bars have a value before or after them, and which share a pair of brackets. Working that out, and which pairing is chosen, are only tested.
 
 ### Proved of statements
 These hold for the tree that `parse_statement` returns, and for the other tree in each warning.
-- **No side, sign or joiner is dropped, added or moved,** and a declared name is never taken for a joiner. Which other words are joiners is only tested.
+- **No side, relation or joiner is dropped, added or moved,** and a declared name is never taken for a joiner. Which other words are joiners is only tested.
 - **Each side keeps the seven rules for formulas.**
 - **No chain points both ways or has `≠` twice, and no lone formula is joined.**
 - **No statement is over 200 levels tall above its sides.**
 
 These hold for `parse_statement` as a whole.
-- **Each side of the returned tree is just what `parse` makes of that side alone.**
+- **Each side of the returned tree has the tree that `parse` returns for that side alone.**
 - **Each warning that a side gets alone is given at its place in the whole text,** with the other sides unchanged. That's only tested if the warning needs other words to change too.
-- **No side between two signs spells `and` or `or`,** unless a declared name that's typed there holds all of those letters.
+- **No side between two relations spells `and` or `or`,** unless a declared name is typed over all of those letters. The reading needn't use that name.
 - **Whenever the parser consults `joiners`, you get a warning.**
 
 ### Proved of both
