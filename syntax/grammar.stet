@@ -2,7 +2,7 @@
 
 import ./conventions { Question, Referee }
 import ./expr { Expr, Operator, max_height }
-import ./names as naming { Function, Names }
+import ./names as naming { Arity, Function, Names }
 import ./refusal { Refusal, Span }
 import ./rules {
   Fraction, Mark, is_terminated, joins_numbers, keeps_numbers_apart, token_marks, tree_marks,
@@ -329,7 +329,7 @@ fn Parser.enclosed_list(edit self, closing: Kind) -> List<Expr> {
 }
 
 // The power on the name is part of the call, so sin²(x)^0.5 is the root of a square.
-fn Parser.call(edit self, take function: Function) -> Expr {
+fn Parser.call(edit self, function: Function) -> Expr {
   proved require @next() == :function(function)
 
   claim if succeeds { @has_read(result, old @at) }
@@ -342,10 +342,14 @@ fn Parser.call(edit self, take function: Function) -> Expr {
 
 // All of a call that comes before its arguments. `function_span` is the text that stands for the
 // function, which is just the name in sin^2, but all of sin^-1, whose function is the inverse.
-type Head { function: Function, function_span: Span, power: Expr? = none }
+type Head { name: Text, arity: Arity, function_span: Span, power: Expr? = none }
+
+fn Head.new(function: Function, function_span: Span) -> Head {
+  Head { name: function.name, arity: function.arity, function_span }
+}
 
 spec fn Head.marks(self) -> [Mark] {
-  [Mark.function(@function.name)] + if @power is some(power) { tree_marks(power) } else { [] }
+  [Mark.function(@name)] + if @power is some(power) { tree_marks(power) } else { [] }
 }
 
 spec fn Head.count(self, fraction: Fraction) -> Int {
@@ -353,20 +357,17 @@ spec fn Head.count(self, fraction: Fraction) -> Int {
 }
 
 fn Head.apply(take self, take arguments: List<Expr>) -> Expr {
-  Head { function, function_span, power } = take self
-  if not function.arity.allows(arguments.size) {
-    fail Refusal {
-      problem: :wrong_argument_count(function.name, function.arity),
-      span: function_span,
-    }
+  Head { name, arity, function_span, power } = take self
+  if not arity.allows(arguments.size) {
+    fail Refusal { problem: :wrong_argument_count(name, arity), span: function_span }
   }
 
-  call = Expr.call(function.name, arguments)
+  call = Expr.call(name, arguments)
   exponent = power else return call
   :binary(:power, call, exponent)
 }
 
-fn Parser.head(edit self, take function: Function) -> Head {
+fn Parser.head(edit self, function: Function) -> Head {
   proved require @next() == :function(function)
 
   claim if succeeds { @at > old @at and not joins_numbers(@tokens, @at) }
@@ -376,11 +377,15 @@ fn Parser.head(edit self, take function: Function) -> Head {
     every fraction: Fraction { result.count(fraction) >= @count_since(fraction, old @at) }
   }
 
-  var head = Head { function, function_span: @span() }
+  var head = Head(function, @span())
   @at += 1
   if @eat(:operator(:power)) {
     power = @power_on_name()
-    if power is :negate(:number("1")) { head = @inverted(head) } else { head.power = power }
+    if power is :negate(:number("1")) {
+      head = @inverse_head(function, head.function_span)
+    } else {
+      head.power = power
+    }
   }
 
   // The sign may follow an argument that was left out, as in sin + x, or be meant for the power, as
@@ -425,15 +430,14 @@ fn Parser.power_on_name(edit self) -> Expr {
   power
 }
 
-// What a head stands for, now that a power of -1 has been read after it. Few people mean 1/sin x by
-// sin^-1 x, so that's no fallback for a missing inverse.
-fn Parser.inverted(self, head: Head) -> Head {
+// The head that a function makes with the power of -1 that has just been read. Few people mean
+// 1/sin x by sin^-1 x, so that's no fallback for a missing inverse.
+fn Parser.inverse_head(self, function: Function, name_span: Span) -> Head {
   proved require @at > 0
 
-  span = head.function_span.through(@tokens[@at - 1].span)
-  name = head.function.inverse else fail Refusal { problem: :no_inverse(head.function.name), span }
-  function = @names.function(name) else panic("Names.new checks each inverse")
-  Head { function, function_span: span }
+  span = name_span.through(@tokens[@at - 1].span)
+  inverse = function.inverse else fail Refusal { problem: :no_inverse(function.name), span }
+  Head(@names.function(inverse) else panic("Names.new checks each inverse"), span)
 }
 
 // A power that comes next can only be the call's if the arguments end at their closing bracket.
