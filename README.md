@@ -174,5 +174,5 @@ These are tried on examples, and on generated formulas, statements, trees and na
 - The parser consults a convention wherever this page says that one applies. If two conventions give different trees, there's a warning, and a statement has no extra ones.
 - A warning points at the right place, and shows the right other reading. Each warning changes one grouping, so if two conventions differ in several, as in `1/2x + 1/3y` or `ln sin 2x`, none shows the other convention's whole reading.
 - The echo parses to the same tree, with no warnings, under every convention. Generated formula trees are tried under all 2,048 combinations of conventions. So is one statement that raises every question, and each generated statement is tried under one combination.
-- A refusal says where the trouble is, and deep nesting is refused before the stack runs out.
+- A refusal says where the trouble is, and deep nesting is refused before the stack runs out. That is tested in a native build. Under `stet test --wasm`, some deep nests run out of stack first.
 - The densest known texts of up to 100 KB stay within 500 MB. A long part of a text costs about the same however deeply it's nested, and under either choice of `call_power`.
